@@ -1,0 +1,115 @@
+// Works out each letter's form from its neighbors, by section 9.2 of the Unicode Standard.
+// Text is in reading order, so the letter before another is on its right.
+import unicode
+import ./records { Invalid }
+
+pub table JoiningType | code: Str | joins_previous: Bool | joins_next: Bool {
+  dual                | "D"       | true                 | true
+  right               | "R"       | true                 | false
+  left                | "L"       | false                | true
+  join_causing        | "C"       | true                 | true
+  non_joining         | "U"       | false                | false
+  transparent         | "T"       | false                | false
+}
+
+pub type Form = isolated | final | initial | medial
+
+table form_of(is_joined_to_previous: Bool, is_joined_to_next: Bool) -> Form {
+  false | false => :isolated
+  true  | false => :final
+  false | true  => :initial
+  true  | true  => :medial
+}
+
+pub type JoiningTable { types: Map<Char, JoiningType> }
+
+// Reads a table in the format of Unicode's ArabicShaping.txt.
+pub fn parse(file: Str) -> JoiningTable fails Invalid {
+  var types = Map<Char, JoiningType>()
+  for record in records.parse(file) {
+    [code_point, _, code, _] =
+      record.fields[..] else fail record.invalid("expected `CODE POINT; NAME; TYPE; GROUP`")
+
+    char = record.char(code_point)
+    if types.has(char) {
+      fail record.invalid("the character {code_point} is listed twice")
+    }
+
+    types[char] = JoiningType.all.first_where(each => each.code == code)
+      else fail record.invalid("the type has to be D, R, L, C, U or T")
+  }
+
+  JoiningTable { types }
+}
+
+pub const zero_width_non_joiner: Char = '\u{200c}'
+pub const zero_width_joiner: Char = '\u{200d}'
+
+// A character that the table leaves out gets Unicode's default.
+pub fn JoiningTable.type_of(self, char: Char) -> JoiningType {
+  if @types.get(char) is some(listed) { return listed }
+  if char == zero_width_joiner { return :join_causing }
+  if char == zero_width_non_joiner { return :non_joining }
+  match unicode.category(char) {
+    :nonspacing_mark | :enclosing_mark | :format => :transparent
+    else => :non_joining
+  }
+}
+
+// Two characters are joined if they reach toward each other, with only marks between them.
+spec fn are_joined(types: [JoiningType], first: Int, second: Int) -> Bool {
+  0 <= first < second < types.size
+    and types[first].joins_next
+    and types[second].joins_previous
+    and every between in first + 1..second { types[between] is :transparent }
+}
+
+// Returns a form for each character. A mark's is `isolated`.
+pub fn forms(types: [JoiningType]) -> List<Form> {
+  claim result.size == types.size
+  claim every at in 0..types.size {
+    (result[at] is :final | :medial) == any before in 0..at { are_joined(types, before, at) }
+  }
+
+  claim every at in 0..types.size {
+    (result[at] is :initial | :medial)
+      == any after in 0..types.size { are_joined(types, at, after) }
+  }
+
+  List.filled_by(types.size, at => form_of(joins_back(types, at), joins_ahead(types, at)))
+}
+
+// Only a letter searches for its neighbor, so a long run of marks is crossed just twice.
+fn joins_back(types: [JoiningType], at: Size) -> Bool {
+  require at < types.size
+  claim result == any before in 0..at { are_joined(types, before, at) }
+
+  if not types[at].joins_previous { return false }
+  for before in reverse 0..at {
+    invariant every between in before..at { types[between] is :transparent }
+
+    if types[before] is not :transparent {
+      prove types[before].joins_next == are_joined(types, before, at)
+      return types[before].joins_next
+    }
+  }
+
+  false
+}
+
+fn joins_ahead(types: [JoiningType], at: Size) -> Bool {
+  require at < types.size
+  claim result == any after in 0..types.size { are_joined(types, at, after) }
+
+  if not types[at].joins_next { return false }
+  for after in at + 1..types.size {
+    invariant every between in at + 1..after { types[between] is :transparent }
+
+    if types[after] is not :transparent {
+      prove types[after].joins_previous == are_joined(types, at, after)
+      return types[after].joins_previous
+    }
+  }
+
+  false
+}
