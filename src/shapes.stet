@@ -6,6 +6,9 @@ pub type ShapeId = Size
 // The server passes `outline` on without looking inside it.
 pub data Shape { components: List<ShapeId>, outline: Text }
 
+// What a reader is sent for a shape: a line that lists its components, and then its outline.
+pub fn Shape.payload(self) -> Text { "{@components.map(id => "{id}").join(" ")}\n{@outline}" }
+
 pub type Shapes { pub readonly all: List<Shape> }
   // A component comes before every shape that uses it, so no shape can contain itself.
   claim every id, shape in @all {

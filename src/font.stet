@@ -1,0 +1,91 @@
+// A font: its joining table, its shapes, and which shape draws each letter and each merged pair.
+import codec
+import sha256 { Sha256 }
+import ./joining { Form, JoiningTable }
+import ./records { Invalid, Record }
+import ./shapes { Shape, ShapeId, Shapes }
+
+// These limit a connection's memory. OpenType can't number more shapes than this either.
+pub const max_shapes = 65_536
+pub const max_outline_bytes = 64 << 10
+
+pub type Font {
+  pub readonly joining: JoiningTable,
+  pub readonly shapes: Shapes,
+  pub readonly letters: Map<(Char, Form), ShapeId>,
+  pub readonly merges: Map<(ShapeId, ShapeId), ShapeId>,
+
+  // This is a hash of the shapes, so nobody can change one and forget to change the edition.
+  pub readonly edition: Text,
+}
+
+// What has been read of a font's shapes.txt so far.
+type Draft {
+  shapes: Shapes = Shapes.new(),
+  ids: Map<Text, ShapeId> = Map(),
+  letters: Map<(Char, Form), ShapeId> = Map(),
+  merges: Map<(ShapeId, ShapeId), ShapeId> = Map(),
+}
+
+pub fn parse(take joining_table: JoiningTable, file: Str) -> Font fails Invalid {
+  var draft = Draft {}
+  for record in records.parse(file) {
+    match record.fields[..] {
+      ["shape", name, components, outline] => draft.add_shape(record, name, components, outline)
+      ["letter", code_point, _, ..] => draft.add_letter(record, code_point, record.fields[2..])
+      ["merge", first, second, merged] => draft.add_merge(record, first, second, merged)
+      else => fail record.invalid("expected a `shape`, `letter` or `merge` with all its fields")
+    }
+  }
+
+  Draft { shapes: all, letters, merges, .. } = take draft
+  Font { edition: edition_of(all), joining: joining_table, shapes: all, letters, merges }
+}
+
+fn Draft.id_of(self, record: Record, name: Str) -> ShapeId fails Invalid {
+  @ids.get(name) else fail record.invalid("no shape above this line is called {name}")
+}
+
+fn Draft.add_shape(edit self, record: Record, name: Str, components: Str, outline: Str) {
+  if name.words().count() != 1 { fail record.invalid("a shape's name has to be one word") }
+  if @ids.has(name) { fail record.invalid("there's already a shape called {name}") }
+  if @ids.size == max_shapes {
+    fail record.invalid("a font can't have over {max_shapes} shapes")
+  }
+
+  if outline.size > max_outline_bytes {
+    fail record.invalid("an outline can't have over {max_outline_bytes} bytes")
+  }
+
+  // A shape may draw a component twice, but it only needs to be sent one copy.
+  ids = Set.of(components.words().map(component => @id_of(record, component)))
+  @ids[name] = @shapes.add(Shape { components: ids.keys(), outline })
+}
+
+// `names` are in the order of Form's cases. A form that the letter lacks is empty or left off.
+fn Draft.add_letter(edit self, record: Record, code_point: Str, names: [Str]) {
+  char = record.char(code_point)
+  if Form.all.any(form => @letters.has((char, form))) {
+    fail record.invalid("the letter {code_point} is listed twice")
+  }
+
+  for at, name in names {
+    form = Form.all.get(at) else fail record.invalid("a letter has at most four forms")
+    if not name.is_empty() { @letters[(char, form)] = @id_of(record, name) }
+  }
+}
+
+fn Draft.add_merge(edit self, record: Record, first: Str, second: Str, merged: Str) {
+  pair = (@id_of(record, first), @id_of(record, second))
+  if @merges.has(pair) { fail record.invalid("this pair is listed twice") }
+  @merges[pair] = @id_of(record, merged)
+}
+
+fn edition_of(all: Shapes) -> Text {
+  var hash = Sha256.new()
+  for shape in all.all { hash.add("{shape.payload()}\n") }
+  version_of(hash)
+}
+
+// Shortens a hash to the word that stands for it in the protocol.
+pub fn version_of(hash: Sha256) -> Text { codec.hex(hash.digest()[..8]) }
