@@ -59,6 +59,8 @@ fn Draft.add_shape(edit self, record: Record, name: Str, components: Str, outlin
 
   // A shape may draw a component twice, but it only needs to be sent one copy.
   ids = Set.of(components.words().map(component => @id_of(record, component)))
+
+  // allow(slow-guard): it passes once over this row's components, when the font is loaded.
   @ids[name] = @shapes.add(Shape { components: ids.keys(), outline })
 }
 
