@@ -1,0 +1,89 @@
+// Cuts a page's text into pieces. The page is shaped first, and each piece carries its own glyphs,
+// so a cut can't change a letter's form, even in the middle of a word.
+import unicode
+import ./joining { zero_width_joiner, zero_width_non_joiner }
+import ./shaping { Glyph }
+
+// A number of characters.
+pub type PieceSize = Int where it >= 1
+
+pub data TextPiece { glyphs: List<Glyph> }
+
+// What a reader is sent for a piece of text: a line with a word for each character, and then the
+// characters.
+pub fn TextPiece.payload(self) -> Text {
+  words = @glyphs.map(glyph => match glyph.drawing {
+    :alone(id) | :first_of_pair(id) => "{id}"
+    :second_of_pair => "+"
+    :invisible => "-"
+  })
+
+  var text = words.join(" ") + "\n"
+  for glyph in @glyphs { text.push_char(glyph.char) }
+  text
+}
+
+// A mark stays with its letter even if the joining table gives it the wrong type. So do the
+// joiners, since a mark may follow one.
+fn stays_with_previous(glyph: Glyph) -> Bool {
+  glyph.drawing is :second_of_pair
+    or glyph.joining_type is :transparent
+    or glyph.char == zero_width_joiner
+    or glyph.char == zero_width_non_joiner
+    or unicode.category(glyph.char) is :nonspacing_mark | :spacing_mark | :enclosing_mark
+}
+
+// These are the tanwin, fatha, damma, kasra, shadda and sukun, and the dagger alef.
+spec fn is_vowel_mark(char: Char) -> Bool { char is '\u{64b}'..='\u{652}' | '\u{670}' }
+
+pub spec fn joined(pieces: [TextPiece]) -> [Glyph] {
+  last = pieces.last() else return []
+  joined(pieces[..pieces.size - 1]) + last.glyphs
+}
+
+// A piece has at most `size` characters, unless one letter with its marks has more than that.
+pub fn cut(glyphs: [Glyph], size: PieceSize) -> List<TextPiece> {
+  // Nothing is lost, repeated or changed.
+  claim joined(result) == glyphs
+  claim every piece in result { not piece.glyphs.is_empty() }
+  claim every at in 1..result.size { not stays_with_previous(result[at].glyphs[0]) }
+
+  // No piece takes a vowel mark from its letter, or half of a merged pair from the other half.
+  claim every at in 1..result.size {
+    not is_vowel_mark(result[at].glyphs[0].char)
+      and result[at].glyphs[0].drawing is not :second_of_pair
+  }
+
+  var pieces = List<TextPiece>(), start = 0
+  while start < glyphs.size {
+    invariant 0 <= start <= glyphs.size and joined(pieces) == glyphs[..start]
+    invariant (start == 0) == pieces.is_empty()
+    invariant if 0 < start < glyphs.size { not stays_with_previous(glyphs[start]) }
+    invariant every piece in pieces { not piece.glyphs.is_empty() }
+    invariant every at in 1..pieces.size { not stays_with_previous(pieces[at].glyphs[0]) }
+
+    end = start + first_piece_size(glyphs[start..], size)
+    pieces.push(TextPiece { glyphs: copy glyphs[start..end] })
+    start = end
+  }
+
+  pieces
+}
+
+// Returns the last place to cut that's within `size`, or else the first one after it.
+fn first_piece_size(glyphs: [Glyph], size: PieceSize) -> Size {
+  require not glyphs.is_empty()
+  claim 1 <= result <= glyphs.size
+  claim result == glyphs.size or not stays_with_previous(glyphs[result])
+
+  if glyphs.size <= size { return glyphs.size }
+  for end in reverse 1..size + 1 {
+    if not stays_with_previous(glyphs[end]) { return end }
+  }
+
+  for end in size + 1..glyphs.size {
+    if not stays_with_previous(glyphs[end]) { return end }
+  }
+
+  glyphs.size
+}

@@ -1,0 +1,56 @@
+import ./font
+import ./tiny_font
+
+fn payloads(text: Str, size: PieceSize) -> List<Text> {
+  cut(shaping.shape_page(tiny_font.new(), text.char_list()), size).map(piece => piece.payload())
+}
+
+test "letters keep their joined forms when a word is cut" {
+  expect payloads("ببب\n", 9) == ["7 8 6 -\nببب\n"]
+  expect payloads("ببب", 1) == ["7\nب", "8\nب", "6\nب"]
+  expect payloads("", 1) == []
+}
+
+test "a cut moves back to keep a letter with its marks" {
+  expect payloads("تب\u{651}\u{64e}ا", 3) == ["11\nت", "8 22 21\nب\u{651}\u{64e}", "14\nا"]
+}
+
+test "a merged pair with its marks stays whole, even if it's larger than a piece" {
+  expect payloads("ل\u{64e}ا\u{64e}ب", 1) == ["19 21 + 21\nل\u{64e}ا\u{64e}", "5\nب"]
+}
+
+test "a mark that follows a joiner stays with its letter" {
+  expect payloads("ب\u{200d}\u{64e}", 1) == ["7 - 21\nب\u{200d}\u{64e}"]
+  expect payloads("ب\u{200c}\u{64e}", 1) == ["5 - 21\nب\u{200c}\u{64e}"]
+}
+
+test "a mark stays with its letter even if the joining table is wrong about it" {
+  wrong = font.parse(joining.parse("064E; FATHA; U; None"), tiny_font.shapes_file)
+  expect cut(shaping.shape_page(wrong, ['ب', '\u{64e}']), 1).size == 1
+}
+
+table Key | char: Char {
+  alef    | 'ا'
+  beh     | 'ب'
+  lam     | 'ل'
+  fatha   | '\u{64e}'
+  shadda  | '\u{651}'
+  joiner  | '\u{200d}'
+  space   | ' '
+}
+
+type SmallSize = Int where 1 <= it <= 6
+
+test "pieces hold whole graphemes, and fit unless they can't be cut" (
+  keys: [Key],
+  size: SmallSize,
+) {
+  pieces = cut(shaping.shape_page(tiny_font.new(), keys.map(key => key.char)), size)
+  texts = pieces.map(piece => piece.glyphs.map(glyph => "{glyph.char}").join(""))
+  expect texts.sum(text => unicode.grapheme_count(text)) == unicode.grapheme_count(texts.join(""))
+  for at, piece in pieces {
+    merged_count = piece.glyphs.count(glyph => glyph.drawing is :first_of_pair(_))
+    expect merged_count == piece.glyphs.count(glyph => glyph.drawing is :second_of_pair)
+    expect piece.glyphs.size <= size or unicode.grapheme_count(texts[at]) - merged_count == 1
+  }
+}
