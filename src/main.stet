@@ -4,18 +4,20 @@ import cli
 import net
 import tasks
 import server/listener
+import ./cutting { PieceSize }
 import ./library
 import ./talk
 
 data Options is cli.Cli {
-  listen: net.Address,  // where readers connect
-  library: cli.File,    // the folder that has books/ and fonts/
+  listen: net.Address,          // where readers connect
+  library: cli.File,            // the folder that has books/ and fonts/
+  piece_size: PieceSize = 256,  // how many characters go in a piece of text
 }
 
 // The exit code is 2 for a bad option, and 1 for any other failure.
 fn main() {
-  Options { listen: address, library: folder } = cli.read<Options>("letters")
-  shelf = library.load(folder.path())
+  Options { listen: address, library: folder, piece_size } = cli.read<Options>("letters")
+  shelf = library.load(folder.path(), piece_size)
   has_listened = listener.serve(
     address.host,
     address.port,

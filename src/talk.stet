@@ -19,7 +19,9 @@ pub fn handle_connection(edit connection: listener.Connection, shelf: Library) {
     // A bad line closes the connection, since the client may be speaking some other protocol.
     if connection.read_line(max_line_size) != "books" { return connection.send("bye bad-line\n") }
     connection.send("books {shelf.books.size}\n")
-    for name, book in shelf.books { connection.send("book {name} {book.pages.size}\n") }
+    for name, book in shelf.books {
+      connection.send("book {name} {book.pages.size} {book.font_name}\n")
+    }
   }
 }
 

@@ -1,0 +1,52 @@
+// A book in its font. A page is shaped whenever a reader gets to it, so only its text is kept.
+import sha256 { Sha256 }
+import ./cutting { PieceSize, TextPiece }
+import ./font { Font }
+import ./manuscript { Manuscript, PageText }
+import ./records { Invalid }
+import ./shaping
+
+pub type Book {
+  pub readonly font_name: Text,
+  pub readonly font: Frozen<Font>,
+  piece_size: PieceSize,
+  pub readonly pages: List<StoredPage>,
+  pub readonly text_piece_count: Size,
+
+  // This is a hash of the pieces of text, so it also changes if they're cut or shaped another way.
+  pub readonly revision: Text,
+}
+
+// Pieces of text are numbered from 0, through the whole book.
+pub data StoredPage { text: Text, first_piece: Size }
+
+// Shapes every page once, so that a character that the font lacks is found before any reader is.
+pub fn new(take source: Manuscript, take typeface: Frozen<Font>, piece_size: PieceSize) -> Book {
+  Manuscript { font_name, pages: texts } = take source
+  var pages = List<StoredPage>(), text_piece_count: Size = 0, hash = Sha256.new()
+  for page in take texts {
+    pieces = pieces_of(typeface, page.text, piece_size) catch e { fail undrawable(page, e) }
+    for piece in pieces {
+      payload = piece.payload()
+      hash.add("{payload.size}\n{payload}")
+    }
+
+    pages.push(StoredPage { text: page.text, first_piece: text_piece_count })
+    text_piece_count += pieces.size
+  }
+
+  revision = font.version_of(hash)
+  Book { font_name, font: typeface, piece_size, pages, text_piece_count, revision }
+}
+
+fn pieces_of(typeface: Font, text: Str, piece_size: PieceSize) -> List<TextPiece> {
+  cutting.cut(shaping.shape_page(typeface, text.char_list()), piece_size)
+}
+
+fn undrawable(page: PageText, missing: shaping.NoShape) -> Invalid {
+  code_point = Int(missing.char).hex(4).upper_ascii()
+  Invalid {
+    line: page.first_line + page.text.char_list()[..missing.at].count(char => char == '\n'),
+    problem: "the font has no {missing.form.name} shape for U+{code_point}",
+  }
+}
