@@ -3,6 +3,7 @@ import sha256 { Sha256 }
 import ./cutting { PieceSize, TextPiece }
 import ./font { Font }
 import ./manuscript { Manuscript, PageText }
+import ./page { Page }
 import ./records { Invalid }
 import ./shaping
 
@@ -24,14 +25,14 @@ pub data StoredPage { text: Text, first_piece: Size }
 pub fn new(take source: Manuscript, take typeface: Frozen<Font>, piece_size: PieceSize) -> Book {
   Manuscript { font_name, pages: texts } = take source
   var pages = List<StoredPage>(), text_piece_count: Size = 0, hash = Sha256.new()
-  for page in take texts {
-    pieces = pieces_of(typeface, page.text, piece_size) catch e { fail undrawable(page, e) }
+  for each in take texts {
+    pieces = pieces_of(typeface, each.text, piece_size) catch e { fail undrawable(each, e) }
     for piece in pieces {
       payload = piece.payload()
       hash.add("{payload.size}\n{payload}")
     }
 
-    pages.push(StoredPage { text: page.text, first_piece: text_piece_count })
+    pages.push(StoredPage { text: each.text, first_piece: text_piece_count })
     text_piece_count += pieces.size
   }
 
@@ -43,10 +44,22 @@ fn pieces_of(typeface: Font, text: Str, piece_size: PieceSize) -> List<TextPiece
   cutting.cut(shaping.shape_page(typeface, text.char_list()), piece_size)
 }
 
-fn undrawable(page: PageText, missing: shaping.NoShape) -> Invalid {
+fn undrawable(source: PageText, missing: shaping.NoShape) -> Invalid {
   code_point = Int(missing.char).hex(4).upper_ascii()
   Invalid {
-    line: page.first_line + page.text.char_list()[..missing.at].count(char => char == '\n'),
+    line: source.first_line + source.text.char_list()[..missing.at].count(char => char == '\n'),
     problem: "the font has no {missing.form.name} shape for U+{code_point}",
   }
+}
+
+// Pages are numbered from 1.
+pub fn Book.page(self, number: Int) -> Page {
+  require 1 <= number <= @pages.size
+
+  stored = @pages[number - 1]
+  text = pieces_of(@font, stored.text, @piece_size) catch _ {
+    panic("every page was shaped when the book was loaded")
+  }
+
+  page.new(@font, text, stored.first_piece)
 }

@@ -20,3 +20,17 @@ test "a character that the font lacks is reported with its line" {
   expect book_of("باب\n---\nباب\nتاب!") fails e
     and "{e}" == "line 5: the font has no isolated shape for U+0021"
 }
+
+test "a page needs its text, its shapes and their components, and nothing else" {
+  second = book_of("باب\n---\nتلا").page(2)
+  expect List.filled_by(second.need_count(), at => "{second.need(at)}")
+    == ["text 2", "text 3", "text 4", "shape 0", "shape 1", "shape 3", "shape 11", "shape 20"]
+  expect book_of("").page(1).need_count() == 0
+}
+
+// These checksums come from Python's zlib.crc32.
+test "a piece is checked together with its name" {
+  second = book_of("باب\n---\nتلا").page(2)
+  expect second.parcel(1).payload == "20 +\nلا" and second.parcel(1).checksum == 0x5aeac11c
+  expect second.parcel(6).payload == "3 1\no11" and second.parcel(6).checksum == 0x9c8122af
+}
