@@ -56,6 +56,11 @@ fn undrawable(source: PageText, missing: shaping.NoShape) -> Invalid {
 pub fn Book.page(self, number: Int) -> Page {
   require 1 <= number <= @pages.size
 
+  // Wherever the pieces are cut, they have the glyphs of the page as it's shaped in one go.
+  claim cutting.joined(result.text)
+    == shaping.shape_page(@font, @pages[number - 1].text.char_list())
+  claim identical(result.font, @font) and result.first_piece == @pages[number - 1].first_piece
+
   stored = @pages[number - 1]
   text = pieces_of(@font, stored.text, @piece_size) catch _ {
     panic("every page was shaped when the book was loaded")

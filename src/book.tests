@@ -23,9 +23,9 @@ test "a character that the font lacks is reported with its line" {
 
 test "a page needs its text, its shapes and their components, and nothing else" {
   second = book_of("باب\n---\nتلا").page(2)
-  expect List.filled_by(second.need_count(), at => "{second.need(at)}")
+  expect second.needs.map(piece => "{piece}")
     == ["text 2", "text 3", "text 4", "shape 0", "shape 1", "shape 3", "shape 11", "shape 20"]
-  expect book_of("").page(1).need_count() == 0
+  expect book_of("").page(1).needs.is_empty()
 }
 
 // These checksums come from Python's zlib.crc32.

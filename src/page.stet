@@ -9,51 +9,52 @@ pub type Page {
   pub readonly text: List<TextPiece>,
   pub readonly first_piece: Size,  // the number of text[0]
   pub readonly shapes: List<ShapeId>,
+
+  // These are in the order that they're sent: the text, and then each shape after its components.
+  pub readonly needs: List<Piece>,
 }
-  claim every id in drawn_shapes(@text) { @shapes.has(id) }
+  claim every piece in @text {
+    every glyph in piece.glyphs {
+      if glyph.shape() is some(id) { @shapes.has(id) }
+    }
+  }
+
   claim @font.shapes.has_every_component(@shapes)
 
-  // There's nothing extra.
+  // There's no shape that the page doesn't use.
   claim every id in @shapes {
-    drawn_shapes(@text).has(id) or any user in @shapes { @font.shapes.all[user].components.has(id) }
+    is_drawn(@text, id) or any user in @shapes { @font.shapes.all[user].components.has(id) }
   }
+
+  claim @needs.size == @text.size + @shapes.size
+    and (every at in 0..@text.size {
+      @needs[at].kind is :text and @needs[at].number == @first_piece + at
+    })
+    and every at, id in @shapes {
+      @needs[@text.size + at] == Piece { kind: :shape, number: id }
+    }
+
+spec fn is_drawn(text: [TextPiece], id: ShapeId) -> Bool {
+  any piece in text {
+    any glyph in piece.glyphs { glyph.shape() == id }
+  }
+}
 
 pub fn new(take font: Frozen<Font>, take text: List<TextPiece>, first_piece: Size) -> Page {
+  drawn = text.flat_map(piece => piece.glyphs.filter_map(glyph => glyph.shape()))
+
   // allow(slow-guard): it passes once over the page, as shaping it did.
-  shapes = font.shapes.with_components(drawn_shapes(text))
-  Page { font, text, first_piece, shapes }
-}
-
-fn drawn_shapes(text: [TextPiece]) -> List<ShapeId> {
-  claim every piece in text {
-    every glyph in piece.glyphs {
-      if glyph.drawing is :alone(id) | :first_of_pair(id) { result.has(id) }
-    }
-  }
-
-  claim every id in result {
-    any piece in text {
-      any glyph in piece.glyphs { glyph.shape() == id }
-    }
-  }
-
-  text.flat_map(piece => piece.glyphs.filter_map(glyph => glyph.shape()))
-}
-
-pub fn Page.need_count(self) -> Int { @text.size + @shapes.size }
-
-// The needs are in the order that they're sent: the text, and then each shape after its components.
-pub fn Page.need(self, at: Size) -> Piece {
-  require at < @need_count()
-
-  if at < @text.size { return Piece { kind: :text, number: @first_piece + at } }
-  Piece { kind: :shape, number: @shapes[at - @text.size] }
+  shapes = font.shapes.with_components(drawn)
+  needs = List.filled_by(text.size, at => Piece { kind: :text, number: first_piece + at })
+    + shapes.map(id => Piece { kind: :shape, number: id })
+  Page { font, text, first_piece, shapes, needs }
 }
 
 pub fn Page.parcel(self, at: Size) -> Parcel {
-  require at < @need_count()
+  require at < @needs.size
+  claim result.piece == @needs[at]
 
-  piece = @need(at)
+  piece = @needs[at]
   piece.parcel(match piece.kind {
     :text => @text[at].payload()
     :shape => @font.shapes.all[piece.number].payload()

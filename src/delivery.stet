@@ -1,0 +1,147 @@
+// Decides what to send one reader of one book next. It never waits, and knows nothing of sockets.
+import ./book { Book }
+import ./ledger { Ledger, Outcome }
+import ./page { Page }
+import ./piece { Parcel, Piece }
+import ./shapes { ShapeId, Shapes }
+
+pub type Delivery { pub readonly book: Frozen<Book>, ledger: Ledger, reading: Reading? = none }
+  claim if @reading is some(reading) {
+    1 <= reading.number <= reading.last_number <= @book.pages.size
+      and identical(reading.page, @book.page(reading.number))
+  }
+
+  // Nothing that the page needs is passed over.
+  claim if @reading is some(reading) {
+    reading.next_need <= reading.page.needs.size
+      and every at in 0..reading.next_need { not @ledger.is_missing(reading.page.needs[at]) }
+  }
+
+// The page that's being sent, and the last one that the reader asked for.
+type Reading { number: Int, page: Page, last_number: Int, next_need: Size = 0 }
+
+pub type Message = parcel(Parcel) | ready(page_number: Int, first_piece: Size, piece_count: Size)
+
+pub fn new(take opened: Frozen<Book>) -> Delivery {
+  Delivery {
+    ledger: ledger.new(opened.text_piece_count, opened.font.shapes.all.size),
+    book: opened,
+  }
+}
+
+pub data NoSuchPage {}
+
+// This replaces any earlier request. Pieces that are already on their way still need an answer.
+pub fn Delivery.read(edit self, first: Int, last: Int) fails NoSuchPage {
+  claim identical(@ledger, old @ledger)
+
+  if not 1 <= first <= last <= @book.pages.size { fail NoSuchPage {} }
+  @reading = Reading { number: first, page: @book.page(first), last_number: last }
+}
+
+pub fn Delivery.answer(edit self, piece: Piece, checksum: u32?) -> Outcome {
+  outcome = @ledger.answer(piece, checksum)
+
+  // Going over the page again finds the damaged piece, if this page needs it.
+  if outcome is :damaged and edit @reading is some(reading) { reading.next_need = 0 }
+  outcome
+}
+
+// Returns none if there's nothing to send until the reader says more.
+pub fn Delivery.next_message(edit self) -> Message? {
+  // A piece is sent only if the page needs it, and it's neither held nor on its way.
+  claim if result is some(:parcel(parcel)) {
+    (old @ledger).is_missing(parcel.piece)
+      and @ledger.in_flight.get(parcel.piece) == parcel.checksum
+      and (old @reading) is some(reading)
+      and reading.page.needs.has(parcel.piece)
+  }
+
+  // A page is ready only if the reader can draw it.
+  claim if result is some(:ready(number, first_piece, piece_count)) {
+    (old @reading) is some(reading)
+      and number == reading.number
+      and first_piece == reading.page.first_piece
+      and piece_count == reading.page.text.size
+      and can_draw(@ledger, reading.page)
+  }
+
+  // The server never waits for a reader that has answered every piece.
+  claim if result is none { @reading is none or not @ledger.in_flight.is_empty() }
+
+  // Sending a piece doesn't make it held.
+  claim every piece: Piece { @ledger.holds(piece) == (old @ledger).holds(piece) }
+
+  edit reading = @reading else return none
+  while reading.next_need < reading.page.needs.size {
+    if @ledger.is_missing(reading.page.needs[reading.next_need]) {
+      if @ledger.is_window_full() { return none }
+      parcel = reading.page.parcel(reading.next_need)
+      @ledger.mark_sent(parcel.piece, parcel.checksum)
+      return :parcel(parcel)
+    }
+
+    reading.next_need += 1
+  }
+
+  if not reading.page.needs.all(piece => @ledger.holds(piece)) { return none }
+  proof needs_are_enough(@ledger, reading.page)
+  ready = Message.ready(reading.number, reading.page.first_piece, reading.page.text.size)
+  (number, last_number) = (reading.number + 1, reading.last_number)
+  @reading = if number > last_number {
+    none
+  } else {
+    Reading { number, page: @book.page(number), last_number }
+  }
+
+  ready
+}
+
+// The reader holds the page's text, and can draw each of its glyphs.
+spec fn can_draw(held: Ledger, page: Page) -> Bool {
+  every at, text in page.text {
+    held.holds(Piece { kind: :text, number: page.first_piece + at })
+      and every glyph in text.glyphs {
+        if glyph.drawing is :alone(id) | :first_of_pair(id) {
+          holds_whole(held, page.font.shapes, id)
+        }
+      }
+  }
+}
+
+// The reader holds this shape, its components, their components, and so on.
+spec fn holds_whole(held: Ledger, shapes: Shapes, id: ShapeId) -> Bool {
+  decreases id
+
+  id < shapes.all.size
+    and held.holds(Piece { kind: :shape, number: id })
+    and every component in shapes.all[id].components { holds_whole(held, shapes, component) }
+}
+
+proof fn needs_are_enough(held: Ledger, page: Page) {
+  require page.needs.all(piece => held.holds(piece))
+  claim can_draw(held, page)
+
+  prove every at in 0..page.text.size {
+    page.needs[at] == Piece { kind: :text, number: page.first_piece + at }
+  }
+
+  prove every at, id in page.shapes {
+    page.needs[page.text.size + at] == Piece { kind: :shape, number: id }
+  }
+
+  prove every id in page.shapes { holds_whole(held, page.font.shapes, id) } by {
+    closed_set_is_whole(held, page.font.shapes, page.shapes, id)
+  }
+}
+
+proof fn closed_set_is_whole(held: Ledger, shapes: Shapes, ids: [ShapeId], id: ShapeId) {
+  require shapes.has_every_component(ids) and ids.has(id)
+  require every each in ids { held.holds(Piece { kind: :shape, number: each }) }
+  claim holds_whole(held, shapes, id)
+  decreases id
+
+  prove every component in shapes.all[id].components { holds_whole(held, shapes, component) } by {
+    closed_set_is_whole(held, shapes, ids, component)
+  }
+}

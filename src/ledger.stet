@@ -1,0 +1,75 @@
+// Which pieces of one book and its font a reader holds, and which are on their way.
+import ./piece { Piece }
+
+// The server waits once this many pieces are unanswered. So a reader that turns to another page
+// has little to read first, and its answers always fit in the socket's buffer.
+pub const window = 64
+
+pub type Ledger {
+  held_text: List<Bool>,
+  held_shapes: List<Bool>,
+  pub readonly in_flight: Map<Piece, u32>,  // each with its checksum
+}
+  claim @in_flight.size <= window
+
+pub fn new(text_piece_count: Size, shape_count: Size) -> Ledger {
+  claim every piece: Piece { result.is_missing(piece) }
+
+  Ledger {
+    held_text: List.filled(text_piece_count, false),
+    held_shapes: List.filled(shape_count, false),
+    in_flight: Map(),
+  }
+}
+
+pub fn Ledger.holds(self, piece: Piece) -> Bool {
+  match piece.kind {
+    :text => piece.number < @held_text.size and @held_text[piece.number]
+    :shape => piece.number < @held_shapes.size and @held_shapes[piece.number]
+  }
+}
+
+pub fn Ledger.is_missing(self, piece: Piece) -> Bool {
+  not @holds(piece) and not @in_flight.has(piece)
+}
+
+pub fn Ledger.is_window_full(self) -> Bool { @in_flight.size == window }
+
+pub fn Ledger.mark_sent(edit self, piece: Piece, checksum: u32) {
+  proved require @is_missing(piece) and not @is_window_full()
+  claim @in_flight.get(piece) == checksum
+  claim every other: Piece { @holds(other) == (old self).holds(other) }
+  claim every other: Piece {
+    @is_missing(other) == (other != piece and (old self).is_missing(other))
+  }
+
+  @in_flight[piece] = checksum
+}
+
+pub type Outcome = accepted | damaged | not_in_flight
+
+// `checksum` is the one that the reader computed, or none if it threw the piece away.
+pub fn Ledger.answer(edit self, piece: Piece, checksum: u32?) -> Outcome {
+  claim (result is :not_in_flight) == not (old @in_flight).has(piece)
+  claim (result is :accepted) == (checksum is some(sum) and (old @in_flight).get(piece) == sum)
+  claim every other: Piece {
+    @holds(other) == ((old self).holds(other) or (other == piece and result is :accepted))
+  }
+
+  claim every other: Piece {
+    @in_flight.has(other) == (other != piece and (old @in_flight).has(other))
+  }
+
+  claim if result is not :damaged {
+    every other: Piece { @is_missing(other) == (old self).is_missing(other) }
+  }
+
+  expected = @in_flight.swap_remove(piece) else return :not_in_flight
+  if checksum != expected { return :damaged }
+  match piece.kind {
+    :text => @held_text[piece.number] = true
+    :shape => @held_shapes[piece.number] = true
+  }
+
+  :accepted
+}
