@@ -11,6 +11,10 @@ const files: List<(Text, Text)> = [
   ("library/books/cover.png", "not a book"),
 ]
 
+// Readers keep these between connections, so a new release mustn't change how they're worked out.
+const revision = "5901c15e71bfe41b"
+const edition = "d560a2bedbd20e6f"
+
 fn with_library(autostart: Bool, scenario: fn()) {
   scenarios.run(
     main,
@@ -32,8 +36,51 @@ test "the books are listed with their numbers of pages and their fonts" with sce
   with_server(() => { expect send("a", "books\n") == "books 1\nbook door 3 tiny\n" })
 }
 
+// These checksums come from Python's zlib.crc32.
+test "a page is sent in checked pieces, and is ready once they're acknowledged" with scenarios {
+  with_server(() => {
+    expect send("a", "open door\n") == "opened 3 text {revision} 6 shape {edition} 24\n"
+    expect send("a", "read 2 2\n")
+      == [
+        "text 2 14 e85888dd\n19 21 +\nل\u{64e}ا\n",
+        "text 3 3 c9710441\n-\n\n\n",
+        "shape 19 4 7c3a2502\n\no19\n",
+        "shape 21 4 84776603\n\no21\n",
+      ].join("")
+
+    expect send("a", "ack text 2 e85888dd\nack text 3 c9710441\nack shape 21 84776603\n") == ""
+    expect send("a", "retry shape 19\n") == "shape 19 4 7c3a2502\n\no19\n"
+    expect send("a", "ack shape 19 84776603\n") == "shape 19 4 7c3a2502\n\no19\n"
+    expect send("a", "ack shape 19 7c3a2502\n") == "ready 2 2 2\n"
+    expect send("a", "retry shape 19\n") == "error not-in-flight\n"
+    expect send("a", "read 2 2\n") == "ready 2 2 2\n"
+  })
+}
+
+test "a refused command leaves the connection open" with scenarios {
+  with_server(() => {
+    expect send("a", "read 1\nretry text 0\n") == "error not-open\n".repeat(2)
+    expect send("a", "open window\n") == "error no-such-book\n"
+    expect send("a", "open door\n").starts_with("opened ")
+    expect send("a", "open door\n") == "error already-open\n"
+    expect send("a", "read 0\nread 4\nread 2 1\nread 1 4\n") == "error no-such-page\n".repeat(4)
+
+    // A piece can't be acknowledged before it's sent, even with the right checksum.
+    expect send("a", "ack shape 19 7c3a2502\nretry text 99\n") == "error not-in-flight\n".repeat(2)
+  })
+}
+
 test "a line that isn't a command closes the connection" with scenarios {
-  line = each("", "borrow door", "x".repeat(5000))
+  line = each(
+    "",
+    "borrow door",
+    "x".repeat(5000),
+    "read -1",
+    "read 99999999999999999999",
+    "ack shape 1",
+    "ack shape 1 100000000",
+    "retry glyph 1",
+  )
   with_server(() => {
     reply = write_bytes("a", "{line}\nbooks\n", 1s)
     expect reply.bytes() == "bye bad-line\n" and reply.is_closed()
