@@ -2,7 +2,7 @@
 import ./book { Book }
 import ./ledger { Ledger, Outcome }
 import ./page { Page }
-import ./piece { Parcel, Piece }
+import ./piece { Kind, Parcel, Piece, Span, is_listed }
 import ./shapes { ShapeId, Shapes }
 
 pub type Delivery { pub readonly book: Frozen<Book>, ledger: Ledger, reading: Reading? = none }
@@ -37,6 +37,30 @@ pub fn Delivery.read(edit self, first: Int, last: Int) fails NoSuchPage {
 
   if not 1 <= first <= last <= @book.pages.size { fail NoSuchPage {} }
   @reading = Reading { number: first, page: @book.page(first), last_number: last }
+}
+
+pub data Stale {}
+
+// `version` is the book's revision or the font's edition that the reader's pieces came from.
+pub fn Delivery.add_held(edit self, kind: Kind, version: Str, spans: [Span]) {
+  // Shapes from another edition, and text from another revision, never count as held.
+  claim if succeeds {
+    version == if kind is :shape { @book.font.edition } else { @book.revision }
+  }
+
+  claim every piece: Piece {
+    @ledger.holds(piece)
+      == ((old @ledger).holds(piece)
+        or (succeeds and piece.kind == kind and is_listed(spans, piece.number)))
+  }
+
+  current = match kind {
+    :text => @book.revision
+    :shape => @book.font.edition
+  }
+
+  if version != current { fail Stale {} }
+  @ledger.add_held(kind, spans)
 }
 
 pub fn Delivery.answer(edit self, piece: Piece, checksum: u32?) -> Outcome {

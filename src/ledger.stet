@@ -1,5 +1,5 @@
 // Which pieces of one book and its font a reader holds, and which are on their way.
-import ./piece { Piece }
+import ./piece { Kind, Piece, Span, is_listed }
 
 // The server waits once this many pieces are unanswered. So a reader that turns to another page
 // has little to read first, and its answers always fit in the socket's buffer.
@@ -72,4 +72,40 @@ pub fn Ledger.answer(edit self, piece: Piece, checksum: u32?) -> Outcome {
   }
 
   :accepted
+}
+
+pub data NoSuchPiece {}
+
+// Records pieces that the reader says it holds. One that's in flight still needs its answer.
+pub fn Ledger.add_held(edit self, kind: Kind, spans: [Span]) fails NoSuchPiece {
+  claim every piece: Piece {
+    @holds(piece)
+      == ((old self).holds(piece)
+        or (succeeds and piece.kind == kind and is_listed(spans, piece.number)))
+  }
+
+  claim identical(@in_flight, old @in_flight)
+
+  match kind {
+    :text => set_all(edit @held_text, spans)
+    :shape => set_all(edit @held_shapes, spans)
+  }
+}
+
+fn set_all(edit held: List<Bool>, spans: [Span]) fails NoSuchPiece {
+  claim fails == any span in spans { span.last >= held.size }
+  claim held.size == (old held).size
+  claim every number in 0..held.size {
+    held[number] == ((old held)[number] or (succeeds and is_listed(spans, number)))
+  }
+
+  if spans.any(span => span.last >= held.size) { fail NoSuchPiece {} }
+  for at, span in spans {
+    invariant held.size == (old held).size
+    invariant every number in 0..held.size {
+      held[number] == ((old held)[number] or is_listed(spans[..at], number))
+    }
+
+    held[span.first..span.last + 1].fill(true)
+  }
 }

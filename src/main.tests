@@ -1,5 +1,7 @@
 // These tests run the real main on a simulated network, disk and clock.
-import server/scenarios { checkpoint, run_command, send_sigterm, wait, write_bytes, write_file }
+import server/scenarios {
+  checkpoint, kill, run_command, send_sigterm, start, wait, write_bytes, write_file,
+}
 import ./tiny_font
 
 const arguments = "--listen 127.0.0.1:8090 --library library --piece-size 2"
@@ -57,6 +59,67 @@ test "a page is sent in checked pieces, and is ready once they're acknowledged" 
   })
 }
 
+// The headers of the pieces in a reply, without their sizes and checksums.
+fn pieces_in(reply: Str) -> List<Text> {
+  reply.lines().filter_map(line => match line.words().list() {
+    [kind, number, _, _] if kind is "text" | "shape" => "{kind} {number}"
+    else => none
+  })
+}
+
+test "a reader that reconnects after a restart gets only what it lacks" with scenarios {
+  with_server(() => {
+    kill()
+    start([])
+    _ = send("a", "open door\n")
+    expect send("a", "have shape {edition} 0 2-5 14\nhave text {revision} 0\n") == "ok\nok\n"
+    expect pieces_in(send("a", "read 1\n")) == ["text 1", "shape 7"]
+  })
+}
+
+test "a reader that holds a shape but not its components gets them" with scenarios {
+  with_server(() => {
+    reply = send("a", "open door\nhave shape {edition} 1-23\nhave text {revision} 0-5\nread 3\n")
+    expect pieces_in(reply) == ["shape 0"] and not reply.contains("ready")
+  })
+}
+
+test "a reader that holds everything is only told that each page is ready" with scenarios {
+  with_server(() => {
+    _ = send("a", "open door\nhave shape {edition} 0-23\nhave text {revision} 0-5\n")
+    expect send("a", "read 1\n") == "ready 1 0 2\nready 2 2 2\nready 3 4 2\n"
+  })
+}
+
+test "a list that names a piece that doesn't exist is refused whole" with scenarios {
+  with_server(() => {
+    _ = send("a", "open door\n")
+    expect send("a", "have shape {edition} 19 24\nhave text {revision} 2-6\n")
+      == "error no-such-piece\n".repeat(2)
+    expect pieces_in(send("a", "read 2 2\n")) == ["text 2", "text 3", "shape 19", "shape 21"]
+  })
+}
+
+test "a new edition makes held shapes stale, and a new revision makes held text stale"
+    with scenarios {
+  (path, contents, replies, pieces) = each(
+    (
+      "fonts/tiny/shapes.txt",
+      tiny_font.shapes_file.replace("o19", "redrawn"),
+      "error stale\nok\n",
+      "text 3, shape 19, shape 21",
+    ),
+    ("books/door.txt", "font: tiny\nب\n---\nلا\n", "ok\nerror stale\n", "text 1, text 2"),
+  )
+  with_server(() => {
+    write_file("library/{path}", contents)
+    start([])
+    _ = send("a", "open door\n")
+    expect send("a", "have shape {edition} 0-23\nhave text {revision} 0-2\n") == replies
+    expect pieces_in(send("a", "read 2 2\n")).join(", ") == pieces
+  })
+}
+
 test "a refused command leaves the connection open" with scenarios {
   with_server(() => {
     expect send("a", "read 1\nretry text 0\n") == "error not-open\n".repeat(2)
@@ -80,6 +143,9 @@ test "a line that isn't a command closes the connection" with scenarios {
     "ack shape 1",
     "ack shape 1 100000000",
     "retry glyph 1",
+    "have shape",
+    "have shape {edition} 3-2",
+    "have shape {edition} 3-",
   )
   with_server(() => {
     reply = write_bytes("a", "{line}\nbooks\n", 1s)

@@ -10,6 +10,13 @@ Piece is Shown {
   fn text(self) -> Text { "{@kind.name} {@number}" }
 }
 
+// The numbers from `first` to `last`, including both.
+pub data Span { first: Size, last: Size } where first <= last
+
+pub spec fn is_listed(spans: [Span], number: Int) -> Bool {
+  any span in spans { span.first <= number <= span.last }
+}
+
 // A piece with its contents, as it's sent.
 pub data Parcel { piece: Piece, payload: Text, checksum: u32 }
 

@@ -2,13 +2,14 @@
 import ./book { Book }
 import ./delivery { Message }
 import ./library { Library }
-import ./piece { Kind, Piece }
+import ./piece { Kind, Piece, Span }
 
 pub const max_line_size = 4096
 
 pub type Command =
   | books
   | open(name: Text)
+  | have(kind: Kind, version: Text, spans: List<Span>)
   | read(first: Int, last: Int?)
   | answer(piece: Piece, checksum: u32?)
 
@@ -18,13 +19,18 @@ pub table Refusal | word: Str {
   already_open    | "already-open"
   not_open        | "not-open"
   no_such_page    | "no-such-page"
+  no_such_piece   | "no-such-piece"
+  stale           | "stale"
   not_in_flight   | "not-in-flight"
 }
 
 pub fn parse_command(line: [u8]) -> Command? {
-  match (try line.utf8()).words().list() {
+  words = (try line.utf8()).words().list()
+  match words {
     ["books"] => :books
     ["open", name] => :open(name)
+    ["have", kind, version, ..] =>
+      :have(try Kind.from_name(kind), version, try parse_spans(words[3..]))
     ["read", first] => :read(try parse_number(first), none)
     ["read", first, last] => :read(try parse_number(first), try parse_number(last))
     ["ack", kind, number, sum] => :answer(try parse_piece(kind, number), try parse_checksum(sum))
@@ -39,6 +45,19 @@ fn parse_checksum(word: Str) -> u32? { u32.of(try word.parse_digits(16)) }
 
 fn parse_piece(kind: Str, number: Str) -> Piece? {
   Piece { kind: try Kind.from_name(kind), number: try parse_number(number) }
+}
+
+// Each word is a number such as `7`, or a span such as `7-12`.
+fn parse_spans(words: [Str]) -> List<Span>? {
+  var spans = List<Span>()
+  for word in words {
+    (from, to) = word.cut('-')
+    (first, last) = (try parse_number(from), try parse_number(to else from))
+    if first > last { return none }
+    spans.push(Span { first, last })
+  }
+
+  spans
 }
 
 pub fn catalog(shelf: Library) -> Text {

@@ -3,6 +3,7 @@ import net
 import tasks
 import server/listener
 import ./delivery { Delivery }
+import ./ledger
 import ./library { Library }
 import ./protocol { Command, Refusal }
 
@@ -37,6 +38,17 @@ fn run_command(command: Command, shelf: Library, edit session: Delivery?) -> Tex
       book = shelf.books.get(name) else fail :no_such_book
       session = delivery.new(book)
       protocol.opened(book)
+    }
+    :have(kind, version, spans) => {
+      edit open = session else fail :not_open
+      open.add_held(kind, version, spans) catch e {
+        match e {
+          delivery.Stale(_) => fail :stale
+          ledger.NoSuchPiece(_) => fail :no_such_piece
+        }
+      }
+
+      "ok\n"
     }
     :read(first, last) => {
       edit open = session else fail :not_open
