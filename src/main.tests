@@ -1,7 +1,9 @@
 // These tests run the real main on a simulated network, disk and clock.
+import tasks
 import server/scenarios {
-  checkpoint, kill, run_command, send_sigterm, start, wait, write_bytes, write_file,
+  checkpoint, close, kill, run_command, send_sigterm, start, wait, write_bytes, write_file,
 }
+import ./model { Reader }
 import ./tiny_font
 
 const arguments = "--listen 127.0.0.1:8090 --library library --piece-size 2"
@@ -117,6 +119,40 @@ test "a new edition makes held shapes stale, and a new revision makes held text 
     _ = send("a", "open door\n")
     expect send("a", "have shape {edition} 0-23\nhave text {revision} 0-2\n") == replies
     expect pieces_in(send("a", "read 2 2\n")).join(", ") == pieces
+  })
+}
+
+const door_pages: List<Text> = ["باب\n", "لَا\n", "تاب\n"]
+
+// Connects, and acknowledges each piece from `first_page` on, until the server goes quiet or away.
+fn read_on(connection: Str, take reader: Reader, first_page: Int) -> Reader {
+  var lines = reader.connect("door") + reader.read(first_page)
+  while not lines.is_empty() {
+    reply = write_bytes(connection, lines, 1s)
+    reader.receive(reply.bytes())
+    lines = List.filled_by(reader.unanswered_count(), _ => reader.answer(0, :keep)).join("")
+    if reply.is_closed() { break }
+  }
+
+  close(connection)
+  reader
+}
+
+test "readers at the same time each get their own pages and shapes" with scenarios {
+  with_server(() => {
+    readers = simulate(only: [], () => {
+      tasks.map_index(3, i => read_on("reader-{i}", Reader(door_pages), i + 1))
+    })
+
+    expect readers.map(reader => reader.ready_pages) == [[1, 2, 3], [2, 3], [3]]
+  })
+}
+
+// A server that crashes is started again when `simulate` returns.
+test "a reader continues after a crash or a lost connection" with scenarios {
+  with_server(() => {
+    interrupted = simulate(() => read_on("a", Reader(door_pages), 1))
+    expect read_on("b", interrupted, 1).ready_pages == [1, 2, 3]
   })
 }
 
