@@ -1,0 +1,84 @@
+"""A reader for the scripts in this folder. It fails if the server breaks a rule."""
+import contextlib
+import os
+import socket
+import subprocess
+import zlib
+
+ADDRESS = ("127.0.0.1", int(os.environ["PORT"]))
+
+
+@contextlib.contextmanager
+def server(library, *flags):
+    command = [os.environ["PROGRAM"], "--listen", "%s:%d" % ADDRESS, "--library", library, *flags]
+    with subprocess.Popen(command, stdout=subprocess.PIPE) as process:
+        try:
+            assert process.stdout.readline().startswith(b"listening"), "the server didn't start"
+            yield
+        finally:
+            process.terminate()
+
+    assert process.returncode == 0, "the server didn't stop cleanly"
+
+
+class Reader:
+    def __init__(self):
+        self.held = {"text": {}, "shape": {}}
+        self.versions = {}
+
+    def open(self, book):
+        """Makes a new connection, and lists the pieces that are still good."""
+        self.socket = socket.create_connection(ADDRESS, timeout=50)
+        self.socket.setsockopt(socket.IPPROTO_TCP, socket.TCP_NODELAY, 1)
+        self.input = self.socket.makefile("rb")
+        self.send(f"open {book}")
+        reply, _, _, revision, _, _, edition, _ = self.receive()
+        assert reply == "opened"
+        for kind, version in [("text", revision), ("shape", edition)]:
+            if self.versions.get(kind) != version:
+                self.versions[kind], self.held[kind] = version, {}
+
+            numbers = [str(number) for number in self.held[kind]]
+            for at in range(0, len(numbers), 400):
+                self.send(f"have {kind} {version} " + " ".join(numbers[at : at + 400]))
+                assert self.receive() == ["ok"]
+
+    def read(self, first, last):
+        """Returns each page's text, and the word for each of its characters."""
+        self.send(f"read {first} {last}")
+        pages = []
+        while len(pages) <= last - first:
+            kind, *fields = self.receive()
+            if kind == "ready":
+                number, first_piece, count = map(int, fields)
+                assert number == first + len(pages)
+                pages.append(self.draw(range(first_piece, first_piece + count)))
+            else:
+                self.keep(kind, *fields)
+
+        return pages
+
+    def keep(self, kind, number, size, checksum):
+        payload = self.input.read(int(size) + 1)[:-1]
+        assert zlib.crc32(f"{kind} {number}\n".encode() + payload) == int(checksum, 16)
+        assert int(number) not in self.held[kind], f"{kind} {number} was sent again"
+        words, rest = payload.decode().split("\n", 1)
+        self.held[kind][int(number)] = (words.split(), rest)
+        self.send(f"ack {kind} {number} {checksum}")
+
+    def draw(self, piece_numbers):
+        pieces = [self.held["text"][number] for number in piece_numbers]
+        words = [word for piece_words, _ in pieces for word in piece_words]
+        needed, seen = list(set(words) - {"+", "-"}), set()
+        while needed:
+            components, _ = self.held["shape"][int(needed.pop())]
+            needed.extend(set(components) - seen)
+            seen.update(components)
+
+        return "".join(text for _, text in pieces), words
+
+    def send(self, line):
+        self.socket.sendall(line.encode() + b"\n")
+
+    def receive(self):
+        return self.input.readline().decode().split()
