@@ -7,6 +7,9 @@ import ./page { Page }
 import ./records { Invalid }
 import ./shaping
 
+// A connection has a flag for each piece, so this limits its memory.
+const max_text_pieces = 1 << 20
+
 pub type Book {
   pub readonly font_name: Text,
   pub readonly font: Frozen<Font>,
@@ -34,6 +37,10 @@ pub fn new(take source: Manuscript, take typeface: Frozen<Font>, piece_size: Pie
 
     pages.push(StoredPage { text: each.text, first_piece: text_piece_count })
     text_piece_count += pieces.size
+    if text_piece_count > max_text_pieces {
+      problem: LogLine = "a book can't have over {max_text_pieces} pieces of text"
+      fail Invalid { line: each.first_line, problem }
+    }
   }
 
   revision = font.version_of(hash)

@@ -34,3 +34,8 @@ test "a piece is checked together with its name" {
   expect second.parcel(1).payload == "20 +\nلا" and second.parcel(1).checksum == 0x5aeac11c
   expect second.parcel(6).payload == "3 1\no11" and second.parcel(6).checksum == 0x9c8122af
 }
+
+test "a book with too many pieces is refused" {
+  full_page = " ".repeat(65_535) + "\n---\n"
+  expect book_of(full_page.repeat(16) + "ب", 1) fails Invalid { line: 34, .. }
+}

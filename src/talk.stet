@@ -7,10 +7,13 @@ import ./ledger
 import ./library { Library }
 import ./protocol { Command, Refusal }
 
+// A connection to a large font's book holds a flag for each shape, and one shaped page. Turning
+// between the largest pages takes about 12 MB.
 pub const options: listener.Options = listener.Options {
   shutdown_timeout: 4s,
   files_per_connection: 0,
-  limits: tasks.Limits { cpu: :per_slice(10s), memory: 16 << 20 },
+  memory_per_connection: 256 << 10,
+  limits: tasks.Limits { cpu: :per_slice(10s), memory: 32 << 20 },
 }
 
 pub fn handle_connection(edit connection: listener.Connection, shelf: Library) {

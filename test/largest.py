@@ -1,0 +1,92 @@
+#!/usr/bin/env python3
+"""Runs the largest font, page and book through the built server, and many readers at once."""
+import concurrent.futures
+import contextlib
+import pathlib
+import time
+
+from reader import Reader, server
+
+MAX_SHAPES = MAX_PAGE_BYTES = MAX_OUTLINE_BYTES = 1 << 16
+MAX_TEXT_PIECES = 1 << 20
+LIBRARY = pathlib.Path("library")
+
+# At one character to a piece, this page has the most pieces, and its x needs every shape.
+FULL_PAGE = "x" * (MAX_PAGE_BYTES - 1) + "\n"
+MARKED_PAGE = "ب" + "\u064e" * (MAX_PAGE_BYTES // 2 - 2) + "\n"
+SHORT_PAGE = "بب ب\u064eب " * 9 + "\n"
+SHORT_PAGE_COUNT = MAX_TEXT_PIECES // 55
+
+
+def write(path, text):
+    (LIBRARY / path).parent.mkdir(parents=True, exist_ok=True)
+    (LIBRARY / path).write_text(text, "utf-8")
+
+
+def write_library():
+    last = MAX_SHAPES - 1
+    rows = [f"shape; s{n}; ; {'o' * MAX_OUTLINE_BYTES}" for n in range(100)]
+    rows += [f"shape; s{n}; s{n - 1}; {'o' * 200}" for n in range(100, last)]
+    rows += [f"shape; s{last}; {' '.join(f's{n}' for n in range(last))}; o"]
+    rows += [f"letter; 78; s{last}", "letter; 628; s0; s1; s2; s3"]
+    rows += ["letter; 64E; s4", "letter; 20; s5"]
+    write("fonts/large/shapes.txt", "\n".join(rows))
+    write("fonts/large/joining.txt", "0628; BEH; D; BEH")
+    books = {
+        "full": [FULL_PAGE] * (MAX_TEXT_PIECES // MAX_PAGE_BYTES),
+        "marked": [MARKED_PAGE],
+        "long": [SHORT_PAGE] * SHORT_PAGE_COUNT,
+    }
+    for name, pages in books.items():
+        write(f"books/{name}.txt", "font: large\n" + "---\n".join(pages))
+
+
+@contextlib.contextmanager
+def timed(what):
+    start = time.monotonic()
+    yield
+    print(f"{what}: {time.monotonic() - start:.2f} s")
+
+
+def read_texts(reader, book, first, last):
+    reader.open(book)
+    return [text for text, _ in reader.read(first, last)]
+
+
+def read_short_pages(first):
+    assert read_texts(Reader(), "long", first, first + 2) == [SHORT_PAGE] * 3
+
+
+def main():
+    write_library()
+    with server(LIBRARY, "--piece-size", "1"):
+        reader = Reader()
+        with timed("two of the largest pages"):
+            assert read_texts(reader, "full", 15, 16) == [FULL_PAGE] * 2
+            assert len(reader.held["shape"]) == MAX_SHAPES
+
+        with timed("listing all of that again"):
+            assert read_texts(reader, "full", 16, 16) == [FULL_PAGE]
+
+        with timed("one letter with a page of marks"):
+            assert read_texts(reader, "marked", 1, 1) == [MARKED_PAGE]
+            assert len(reader.held["text"]) == 2
+
+        with timed("a long book that's already held"):
+            reader.open("long")
+            reader.send(f"have text {reader.versions['text']} 0-{55 * SHORT_PAGE_COUNT - 1}")
+            reader.send("read 1")
+            assert reader.receive() == ["ok"]
+            for page in range(SHORT_PAGE_COUNT):
+                assert reader.receive() == ["ready", str(page + 1), str(55 * page), "55"]
+
+        # This reader asks for the largest page over and over, and never reads it.
+        greedy = Reader()
+        greedy.open("full")
+        greedy.send("\n".join(["read 1"] * 100))
+        with timed("100 readers beside a greedy one"):
+            with concurrent.futures.ThreadPoolExecutor(100) as pool:
+                list(pool.map(read_short_pages, range(1, 101)))
+
+
+main()
