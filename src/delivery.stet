@@ -23,6 +23,8 @@ type Reading { number: Int, page: Page, last_number: Int, next_need: Size = 0 }
 pub type Message = parcel(Parcel) | ready(page_number: Int, first_piece: Size, piece_count: Size)
 
 pub fn new(take opened: Frozen<Book>) -> Delivery {
+  claim every piece: Piece { result.ledger.is_missing(piece) }
+
   Delivery {
     ledger: ledger.new(opened.text_piece_count, opened.font.shapes.all.size),
     book: opened,
@@ -34,6 +36,10 @@ pub data NoSuchPage {}
 // This replaces any earlier request. Pieces that are already on their way still need an answer.
 pub fn Delivery.read(edit self, first: Int, last: Int) fails NoSuchPage {
   claim identical(@ledger, old @ledger)
+  claim succeeds == (1 <= first <= last <= @book.pages.size)
+  claim if succeeds {
+    @reading is some(reading) and reading.number == first and reading.last_number == last
+  }
 
   if not 1 <= first <= last <= @book.pages.size { fail NoSuchPage {} }
   @reading = Reading { number: first, page: @book.page(first), last_number: last }
@@ -64,6 +70,13 @@ pub fn Delivery.add_held(edit self, kind: Kind, version: Str, spans: [Span]) {
 }
 
 pub fn Delivery.answer(edit self, piece: Piece, checksum: u32?) -> Outcome {
+  // An answer makes a piece held only if that piece was sent, and the checksums match.
+  claim every each: Piece {
+    @ledger.holds(each)
+      == ((old @ledger).holds(each)
+        or (each == piece and checksum is some(sum) and (old @ledger).in_flight.get(piece) == sum))
+  }
+
   outcome = @ledger.answer(piece, checksum)
 
   // Going over the page again finds the damaged piece, if this page needs it.
@@ -88,6 +101,11 @@ pub fn Delivery.next_message(edit self) -> Message? {
       and first_piece == reading.page.first_piece
       and piece_count == reading.page.text.size
       and can_draw(@ledger, reading.page)
+  }
+
+  // Pages come in order, up to the last one that was asked for.
+  claim if (old @reading) is some(before) {
+    follows(before, result is some(:ready(_, _, _)), @reading)
   }
 
   // The server never waits for a reader that has answered every piece.
@@ -119,6 +137,12 @@ pub fn Delivery.next_message(edit self) -> Message? {
   }
 
   ready
+}
+
+spec fn follows(before: Reading, is_ready: Bool, after: Reading?) -> Bool {
+  reading = after else return is_ready and before.number == before.last_number
+  reading.last_number == before.last_number
+    and reading.number == before.number + (if is_ready { 1 } else { 0 })
 }
 
 // The reader holds the page's text, and can draw each of its glyphs.

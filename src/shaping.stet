@@ -19,6 +19,8 @@ pub fn Glyph.shape(self) -> ShapeId? {
   }
 }
 
+spec fn is_in_pair(glyph: Glyph) -> Bool { glyph.drawing is :first_of_pair(_) | :second_of_pair }
+
 // The font can't draw the character at position `at`.
 pub data NoShape { at: Size, char: Char, form: Form }
 
@@ -33,8 +35,8 @@ pub fn shape_page(font: Font, chars: [Char]) -> List<Glyph> fails NoShape {
   // A letter that doesn't merge gets the font's shape for the form that its neighbors give it.
   claim if succeeds {
     every at, glyph in result {
-      if glyph.drawing is :alone(id) {
-        font.letters.get((chars[at], joining.forms(types_of(font, chars))[at])) == id
+      if not is_in_pair(glyph) {
+        glyph.shape() == font.letters.get((chars[at], joining.forms(types_of(font, chars))[at]))
       }
     }
   }
@@ -45,8 +47,7 @@ pub fn shape_page(font: Font, chars: [Char]) -> List<Glyph> fails NoShape {
   for at, char in chars {
     invariant glyphs.size == at
     invariant every done, glyph in glyphs {
-      glyph.char == chars[done]
-        and if glyph.drawing is :alone(id) { font.letters.get((chars[done], forms[done])) == id }
+      glyph.char == chars[done] and glyph.shape() == font.letters.get((chars[done], forms[done]))
     }
 
     drawing = drawing_of(font, char, forms[at]) else fail NoShape { at, char, form: forms[at] }
@@ -70,8 +71,7 @@ fn drawing_of(font: Font, char: Char, form: Form) -> Drawing? {
 fn merge_pairs(font: Font, edit glyphs: List<Glyph>) {
   claim glyphs.size == (old glyphs).size
   claim every at, glyph in glyphs {
-    glyph.char == (old glyphs)[at].char
-      and if glyph.drawing is :alone(_) { glyph == (old glyphs)[at] }
+    glyph.char == (old glyphs)[at].char and if not is_in_pair(glyph) { glyph == (old glyphs)[at] }
   }
 
   var last_letter: Size? = none
