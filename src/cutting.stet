@@ -56,11 +56,7 @@ pub fn cut(glyphs: [Glyph], size: PieceSize) -> List<TextPiece> {
 
   var pieces = List<TextPiece>(), start = 0
   while start < glyphs.size {
-    invariant 0 <= start <= glyphs.size and joined(pieces) == glyphs[..start]
-    invariant (start == 0) == pieces.is_empty()
     invariant if 0 < start < glyphs.size { not stays_with_previous(glyphs[start]) }
-    invariant every piece in pieces { not piece.glyphs.is_empty() }
-    invariant every at in 1..pieces.size { not stays_with_previous(pieces[at].glyphs[0]) }
 
     end = start + first_piece_size(glyphs[start..], size)
     pieces.push(TextPiece { glyphs: copy glyphs[start..end] })

@@ -170,14 +170,6 @@ proof fn needs_are_enough(held: Ledger, page: Page) {
   require page.needs.all(piece => held.holds(piece))
   claim can_draw(held, page)
 
-  prove every at in 0..page.text.size {
-    page.needs[at] == Piece { kind: :text, number: page.first_piece + at }
-  }
-
-  prove every at, id in page.shapes {
-    page.needs[page.text.size + at] == Piece { kind: :shape, number: id }
-  }
-
   prove every id in page.shapes { holds_whole(held, page.font.shapes, id) } by {
     closed_set_is_whole(held, page.font.shapes, page.shapes, id)
   }

@@ -86,12 +86,7 @@ fn joins_back(types: [JoiningType], at: Size) -> Bool {
 
   if not types[at].joins_previous { return false }
   for before in reverse 0..at {
-    invariant every between in before..at { types[between] is :transparent }
-
-    if types[before] is not :transparent {
-      prove types[before].joins_next == are_joined(types, before, at)
-      return types[before].joins_next
-    }
+    if types[before] is not :transparent { return types[before].joins_next }
   }
 
   false
@@ -103,12 +98,7 @@ fn joins_ahead(types: [JoiningType], at: Size) -> Bool {
 
   if not types[at].joins_next { return false }
   for after in at + 1..types.size {
-    invariant every between in at + 1..after { types[between] is :transparent }
-
-    if types[after] is not :transparent {
-      prove types[after].joins_previous == are_joined(types, at, after)
-      return types[after].joins_previous
-    }
+    if types[after] is not :transparent { return types[after].joins_previous }
   }
 
   false

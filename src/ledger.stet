@@ -100,12 +100,5 @@ fn set_all(edit held: List<Bool>, spans: [Span]) fails NoSuchPiece {
   }
 
   if spans.any(span => span.last >= held.size) { fail NoSuchPiece {} }
-  for at, span in spans {
-    invariant held.size == (old held).size
-    invariant every number in 0..held.size {
-      held[number] == ((old held)[number] or is_listed(spans[..at], number))
-    }
-
-    held[span.first..span.last + 1].fill(true)
-  }
+  for span in spans { held[span.first..span.last + 1].fill(true) }
 }

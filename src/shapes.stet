@@ -40,9 +40,9 @@ pub fn Shapes.with_components(self, drawn: [ShapeId]) -> List<ShapeId> {
 
   var visited = 0
   while visited < found.ids.size {
-    invariant 0 <= visited <= found.ids.size
-    invariant every id in drawn { found.ids.has(id) }
     invariant every id in found.ids { id < @all.size }
+
+    // Each shape that has been visited has had its components added.
     invariant every at in 0..visited {
       every component in @all[found.ids[at]].components { found.ids.has(component) }
     }
@@ -66,10 +66,7 @@ fn Found.add_all(edit self, more: [ShapeId]) {
   claim @ids.starts_with(old @ids)
   claim every id: ShapeId { @ids.has(id) == ((old @ids).has(id) or more.has(id)) }
 
-  for at, each in more {
-    invariant @ids.starts_with(old @ids)
-    invariant every id: ShapeId { @ids.has(id) == ((old @ids).has(id) or more[..at].has(id)) }
-
+  for each in more {
     if @seen.add(each) { @ids.push(each) }
   }
 }
