@@ -18,3 +18,24 @@
 5. I'm sent only the shapes that the page needs.
 6. A damaged piece, or one from another edition, never counts as held.
 7. If I answer each piece, my page does become ready, wherever I open the book or reconnect.
+
+## Other rules
+- An edition is a hash of a font's shapes, in order, so changing one shape makes them all stale.
+  Renaming a shape, or changing a comment, a letter, a merge or the joining table, doesn't.
+- A revision is a hash of a book's pieces of text, so a new `--piece-size` can make held text stale.
+- Books in the same font share their shapes: a reader lists them when it opens the next book.
+- A list is believed, and only adds. A reader that loses a piece reconnects, and leaves it out.
+- A held shape's components are still sent if the reader lacks them.
+- A page's text is sent first, and then each shape after its components. The next page starts once
+  this one is ready.
+- A piece may end inside a word. It's longer than `--piece-size` only if one letter or merged pair,
+  with its marks, is.
+- Letters don't join across lines or pages. Each line of a page is sent with one newline at its end.
+- A character that the joining table leaves out gets Unicode's default: marks and format characters
+  are skipped over, U+200D joins, and U+200C and the rest don't.
+- A pair merges across vowel marks, but not across U+200C or U+200D. A letter merges at most once,
+  and the earlier pair wins.
+- There's no fallback shape. A book that needs a form that its font lacks stops the server from
+  starting. Only newlines and Unicode's default-ignorable characters need no shape.
+- The names of books and fonts have only ASCII letters, digits, `_` and `-`. Files in books/ that are
+  hidden, or don't end in `.txt`, are ignored.

@@ -1,3 +1,115 @@
 # Letters Before the Page
 
-A TCP server that sends Arabic books page by page, with just the letter shapes that each page needs.
+A TCP server that sends Arabic books page by page, with just the letter shapes that each page needs,
+so reading starts before the large font has arrived. It keeps nothing about a reader between
+connections: one that reconnects lists what it holds, and continues from there.
+
+    stet build
+    tmp/main --listen 127.0.0.1:9000 --library sample
+
+`--piece-size N` sets how many characters go in a piece of text, which is 256 by default.
+
+## A session
+The sample's first page is لَا, where lam and alef merge across a fatha. It needs 2 of the font's 162
+shapes. The reader's lines are marked with `>`.
+
+```
+> open nile
+opened 4 text fcd823ef9d4e2cd3 4 shape 183b2b3c1ee0170a 162
+> read 1 1
+text 0 19 88080487
+139 150 + -
+لَا
+
+shape 139 20 7df65730
+
+M0 0q-53 86 49 -84z
+shape 150 21 4f12b3d0
+
+M0 0q-33 66 -41 -29z
+> ack text 0 88080487
+> ack shape 139 7df65730
+> ack shape 150 4f12b3d0
+ready 1 0 1
+```
+
+Had the connection dropped before the last shape arrived, the next one would go like this:
+
+```
+> open nile
+opened 4 text fcd823ef9d4e2cd3 4 shape 183b2b3c1ee0170a 162
+> have shape 183b2b3c1ee0170a 139
+ok
+> have text fcd823ef9d4e2cd3 0
+ok
+> read 1 1
+shape 150 21 4f12b3d0
+
+M0 0q-33 66 -41 -29z
+> ack shape 150 4f12b3d0
+ready 1 0 1
+```
+
+## The protocol
+A command is a line of at most 4,096 bytes. Pages count from 1. A piece's KIND is `text` or `shape`,
+and its NUMBER counts from 0 within the book or the font. test/reader.py is a small client.
+
+| The reader sends | The server |
+|-|-|
+| `books` | Replies `books COUNT`, and `book NAME PAGES FONT` for each. |
+| `open NAME` | Replies `opened PAGES text REVISION COUNT shape EDITION COUNT`. A connection opens one book. |
+| `have shape EDITION 0-40 52 …`, `have text REVISION 0-3 …` | Counts those pieces as held, and replies `ok`. Send as many of these as it takes, before `read`. |
+| `read FIRST [LAST]` | Sends the missing pieces of each page in turn, up to LAST or the end. A new `read` replaces the last. |
+| `ack KIND NUMBER CHECKSUM` | Counts the piece as held if the checksum is right, and otherwise does as for `retry`. |
+| `retry KIND NUMBER` | Sends the piece again, when a page needs it. |
+
+- A piece is the line `KIND NUMBER SIZE CHECKSUM`, SIZE bytes of payload, and a newline. The checksum
+  is the CRC-32, in hex, of `KIND NUMBER`, a newline and the payload.
+- A shape's payload is a line with its components' numbers, and then its outline.
+- A text's payload is a line with a word for each character, and then the characters in UTF-8. A
+  word is the number of the shape to draw, `+` if the character is merged into the letter before
+  it, or `-` if it's invisible. So a reader never works out a form itself.
+- Answer every piece with `ack` or `retry`, even after turning to another page. The server waits
+  while 64 are unanswered.
+- `ready PAGE FIRST COUNT` says that the page can be drawn, from COUNT pieces of text starting at FIRST.
+- A refused command changes nothing, and gets `error` with one of `no-such-book`, `already-open`,
+  `not-open`, `no-such-page`, `no-such-piece`, `not-in-flight` or `stale` (another edition or revision).
+- Before it closes a connection, the server says `bye` with `bad-line`, `idle` (after a minute),
+  `full` or `shutdown`, if it can.
+
+## The library
+The folder is read once, at the start. If a file is wrong, the server says where, and doesn't start.
+
+- **books/NAME.txt** begins with the line `font: FONT`. A line of `---` ends a page.
+- **fonts/FONT/joining.txt** is in the format of Unicode's ArabicShaping.txt.
+- **fonts/FONT/shapes.txt** has the rows below, and comment lines that begin with `#`. A row may only
+  name shapes from the rows above it. An outline is any text without a semicolon.
+
+```
+shape; NAME; COMPONENT COMPONENT …; OUTLINE
+letter; CODE POINT; ISOLATED; FINAL; INITIAL; MEDIAL
+merge; FIRST SHAPE; SECOND SHAPE; MERGED SHAPE
+```
+
+A font may have 65,536 shapes, and a book 1,048,576 pieces of text. An outline or a page may have 64 KiB.
+
+## What's proved, and what's tested
+These are proved of the code that decides what to send, for every call that returns:
+- A page is declared ready only when the reader holds its text, each shape in it, and their
+  components at every depth.
+- A piece becomes held only if it's acknowledged with the checksum that it was sent with, or listed
+  under the current edition or revision. A piece that's held or on its way is never sent.
+- A shape is sent only if the page draws it, or another of the page's shapes has it as a component.
+- Pages become ready in order, and the server never waits for a reader that has answered every piece.
+- A letter is joined exactly where it and its neighbor, past any marks, have joining types that
+  meet. Unless it merges, it gets the font's shape for that form.
+- A page's pieces, put together, have just the characters and shapes of the uncut page. No piece but
+  a page's first begins with a vowel mark, or with the second letter of a merged pair.
+
+The rest is only tested: reading the library's files, which pairs merge, the size of pieces, working
+out checksums and editions, parsing commands, and the bytes that are sent. The tests run generated
+sessions against a separately written reader, and simulate crashes and several readers at once. The
+scripts in test/ need Python 3. They check the sample's forms against Unicode's, and run the largest
+font, page and book through the built server.
+
+Indexes, such as that a shape's number is in its font, are checked at run time where they aren't proved.
