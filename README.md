@@ -100,7 +100,8 @@ These are proved of the code that decides what to send, for every call that retu
 - A piece becomes held only if it's acknowledged with the checksum that it was sent with, or listed
   under the current edition or revision. A piece that's held or on its way is never sent.
 - A shape is sent only if the page draws it, or another of the page's shapes has it as a component.
-- Pages become ready in order, and the server never waits for a reader that has answered every piece.
+- Pages become ready in order. While any is left, the server never waits for a reader that has
+  answered every piece.
 - A letter is joined exactly where it and its neighbor, past any marks, have joining types that
   meet. Unless it merges, it gets the font's shape for that form.
 - A page's pieces, put together, have just the characters and shapes of the uncut page. No piece but

@@ -60,6 +60,8 @@ pub fn Delivery.add_held(edit self, kind: Kind, version: Str, spans: [Span]) {
         or (succeeds and piece.kind == kind and is_listed(spans, piece.number)))
   }
 
+  claim identical(@ledger.in_flight, (old @ledger).in_flight)
+
   current = match kind {
     :text => @book.revision
     :shape => @book.font.edition
@@ -75,6 +77,10 @@ pub fn Delivery.answer(edit self, piece: Piece, checksum: u32?) -> Outcome {
     @ledger.holds(each)
       == ((old @ledger).holds(each)
         or (each == piece and checksum is some(sum) and (old @ledger).in_flight.get(piece) == sum))
+  }
+
+  claim every other, sum in (old @ledger).in_flight {
+    other == piece or @ledger.in_flight.get(other) == sum
   }
 
   outcome = @ledger.answer(piece, checksum)
@@ -111,7 +117,11 @@ pub fn Delivery.next_message(edit self) -> Message? {
   // The server never waits for a reader that has answered every piece.
   claim if result is none { @reading is none or not @ledger.in_flight.is_empty() }
 
-  // Sending a piece doesn't make it held.
+  // Sending a piece doesn't make it held, or disturb those that are on their way.
+  claim every piece, checksum in (old @ledger).in_flight {
+    @ledger.in_flight.get(piece) == checksum
+  }
+
   claim every piece: Piece { @ledger.holds(piece) == (old @ledger).holds(piece) }
 
   edit reading = @reading else return none
