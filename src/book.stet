@@ -67,6 +67,7 @@ pub fn Book.page(self, number: Int) -> Page {
   claim cutting.joined(result.text)
     == shaping.shape_page(@font, @pages[number - 1].text.char_list())
   claim identical(result.font, @font) and result.first_piece == @pages[number - 1].first_piece
+  claim every piece in result.text { shaping.has_whole_pairs(piece.glyphs) }
 
   stored = @pages[number - 1]
   text = pieces_of(@font, stored.text, @piece_size) catch _ {

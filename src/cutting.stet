@@ -2,7 +2,7 @@
 // so a cut can't change a letter's form, even in the middle of a word.
 import unicode
 import ./joining { zero_width_joiner, zero_width_non_joiner }
-import ./shaping { Glyph }
+import ./shaping { Glyph, has_whole_pairs, is_pair }
 
 // A number of characters.
 pub type PieceSize = Int where it >= 1
@@ -54,11 +54,20 @@ pub fn cut(glyphs: [Glyph], size: PieceSize) -> List<TextPiece> {
       and result[at].glyphs[0].drawing is not :second_of_pair
   }
 
+  // A pair's two letters, and the marks between them, are in one piece.
+  claim if has_whole_pairs(glyphs) {
+    every piece in result { has_whole_pairs(piece.glyphs) }
+  }
+
   var pieces = List<TextPiece>(), start = 0
   while start < glyphs.size {
     invariant if 0 < start < glyphs.size { not stays_with_previous(glyphs[start]) }
+    invariant if has_whole_pairs(glyphs) {
+      every piece in pieces { has_whole_pairs(piece.glyphs) }
+    }
 
     end = start + first_piece_size(glyphs[start..], size)
+    proof if has_whole_pairs(glyphs) { no_pair_spans_a_cut(glyphs, start, end) }
     pieces.push(TextPiece { glyphs: copy glyphs[start..end] })
     start = end
   }
@@ -82,4 +91,20 @@ fn first_piece_size(glyphs: [Glyph], size: PieceSize) -> Size {
   }
 
   glyphs.size
+}
+
+// All that follows a pair's first letter, up to its second, stays with what's before it.
+proof fn no_pair_spans_a_cut(glyphs: [Glyph], start: Int, end: Int) {
+  require has_whole_pairs(glyphs) and 0 <= start < end <= glyphs.size
+  require start == 0 or not stays_with_previous(glyphs[start])
+  require end == glyphs.size or not stays_with_previous(glyphs[end])
+  claim has_whole_pairs(glyphs[start..end])
+
+  prove every second in 0..glyphs.size {
+    every first in 0..second {
+      if is_pair(glyphs, first, second) and (start <= first < end or start <= second < end) {
+        is_pair(glyphs[start..end], first - start, second - start)
+      }
+    }
+  }
 }
