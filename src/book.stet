@@ -67,6 +67,9 @@ pub fn Book.page(self, number: Int) -> Page {
   claim cutting.joined(result.text)
     == shaping.shape_page(@font, @pages[number - 1].text.char_list())
   claim identical(result.font, @font) and result.first_piece == @pages[number - 1].first_piece
+
+  // No cut separates a letter from its vowel marks, or from the letter that it merges with.
+  claim cutting.keeps_marks(result.text)
   claim every piece in result.text { shaping.has_whole_pairs(piece.glyphs) }
 
   stored = @pages[number - 1]

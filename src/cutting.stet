@@ -33,8 +33,34 @@ fn stays_with_previous(glyph: Glyph) -> Bool {
     or unicode.category(glyph.char) is :nonspacing_mark | :spacing_mark | :enclosing_mark
 }
 
-// These are the tanwin, fatha, damma, kasra, shadda and sukun, and the dagger alef.
-spec fn is_vowel_mark(char: Char) -> Bool { char is '\u{64b}'..='\u{652}' | '\u{670}' }
+// Every combining mark in Unicode's Arabic blocks. They're written out, so that the claims don't
+// rest on the test above, or on the joining table.
+spec fn is_vowel_mark(char: Char) -> Bool {
+  match char {
+    '\u{64b}'..='\u{652}' => true              // the tanwin, fatha, damma, kasra, shadda and sukun
+    '\u{653}'..='\u{655}' => true              // the madda, and the hamzas above and below
+    '\u{656}'..='\u{65f}' | '\u{670}' => true  // other vowel signs, and the dagger alef
+    '\u{610}'..='\u{61a}' => true              // honorifics and small Quranic signs
+
+    // The Quranic marks of pausing and recitation.
+    '\u{6d6}'..='\u{6dc}' | '\u{6df}'..='\u{6e4}' => true
+    '\u{6e7}'..='\u{6e8}' | '\u{6ea}'..='\u{6ed}' => true
+
+    // More Quranic marks and vowel signs, from the extended blocks.
+    '\u{897}'..='\u{89f}' | '\u{8ca}'..='\u{8e1}' | '\u{8e3}'..='\u{8ff}' => true
+    '\u{10efa}'..='\u{10eff}' => true
+    else => false
+  }
+}
+
+// No piece takes a vowel mark from its letter, even across a joiner or a non-joiner.
+pub spec fn keeps_marks(pieces: [TextPiece]) -> Bool {
+  every at in 1..pieces.size {
+    pieces[at].glyphs.first() is some(glyph)
+      and not is_vowel_mark(glyph.char)
+      and glyph.char is not '\u{200c}' | '\u{200d}'
+  }
+}
 
 pub spec fn joined(pieces: [TextPiece]) -> [Glyph] {
   last = pieces.last() else return []
@@ -47,14 +73,10 @@ pub fn cut(glyphs: [Glyph], size: PieceSize) -> List<TextPiece> {
   claim joined(result) == glyphs
   claim every piece in result { not piece.glyphs.is_empty() }
   claim every at in 1..result.size { not stays_with_previous(result[at].glyphs[0]) }
-
-  // No piece takes a vowel mark from its letter, or half of a merged pair from the other half.
-  claim every at in 1..result.size {
-    not is_vowel_mark(result[at].glyphs[0].char)
-      and result[at].glyphs[0].drawing is not :second_of_pair
-  }
+  claim keeps_marks(result)
 
   // A pair's two letters, and the marks between them, are in one piece.
+  claim every at in 1..result.size { result[at].glyphs[0].drawing is not :second_of_pair }
   claim if has_whole_pairs(glyphs) {
     every piece in result { has_whole_pairs(piece.glyphs) }
   }

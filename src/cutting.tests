@@ -29,6 +29,15 @@ test "a mark stays with its letter even if the joining table is wrong about it" 
   expect cut(shaping.shape_page(wrong, ['ب', '\u{64e}']), 1).size == 1
 }
 
+test "a madda, a hamza or a Quranic mark stays with its letter, whatever its joining type" {
+  mark: Char = each('\u{653}', '\u{654}', '\u{655}', '\u{615}', '\u{6d6}', '\u{6ed}', '\u{8f0}')
+  code_point = Int(mark).hex(4)
+  joining_table = joining.parse(each("", "{code_point}; MARK; U; None"))
+  marked = font.parse(joining_table, "{tiny_font.shapes_file}\nletter; {code_point}; dot")
+  pieces = cut(shaping.shape_page(marked, ['ب', mark, 'ا']), 1)
+  expect pieces.map(piece => piece.payload()) == ["5 0\nب{mark}", "13\nا"]
+}
+
 table Key | char: Char {
   alef    | 'ا'
   beh     | 'ب'
