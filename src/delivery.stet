@@ -100,6 +100,11 @@ pub fn Delivery.next_message(edit self) -> Message? {
       and reading.page.needs.has(parcel.piece)
   }
 
+  // It has that piece's contents.
+  claim if result is some(:parcel(parcel)) {
+    (old @reading) is some(reading) and reading.page.is_source_of(parcel)
+  }
+
   // A page is ready only if the reader can draw it.
   claim if result is some(:ready(number, first_piece, piece_count)) {
     (old @reading) is some(reading)

@@ -50,9 +50,18 @@ pub fn new(take font: Frozen<Font>, take text: List<TextPiece>, first_piece: Siz
   Page { font, text, first_piece, shapes, needs }
 }
 
+// The parcel has the text or the shape that its name stands for.
+pub spec fn Page.is_source_of(self, parcel: Parcel) -> Bool {
+  number = parcel.piece.number
+  match parcel.piece.kind {
+    :text => @text.get(number - @first_piece) is some(text) and parcel.payload == text.payload()
+    :shape => @font.shapes.all.get(number) is some(shape) and parcel.payload == shape.payload()
+  }
+}
+
 pub fn Page.parcel(self, at: Size) -> Parcel {
   require at < @needs.size
-  claim result.piece == @needs[at]
+  claim result.piece == @needs[at] and @is_source_of(result)
 
   piece = @needs[at]
   piece.parcel(match piece.kind {

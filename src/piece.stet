@@ -18,9 +18,16 @@ pub spec fn is_listed(spans: [Span], number: Int) -> Bool {
 }
 
 // A piece with its contents, as it's sent.
-pub data Parcel { piece: Piece, payload: Text, checksum: u32 }
+pub type Parcel {
+  pub readonly piece: Piece,
+  pub readonly payload: Text,
+  pub readonly checksum: u32,
+}
+  // The checksum covers the piece's name too, so one piece can't pass for another.
+  claim @checksum == crc.crc32_of(0, "{@piece.kind.name} {@piece.number}\n".bytes + @payload.bytes)
 
-// The checksum covers the piece's name too, so one piece can't pass for another.
 pub fn Piece.parcel(self, take payload: Text) -> Parcel {
+  claim result.piece == self and result.payload == old payload
+
   Parcel { piece: self, checksum: crc.crc32(crc.crc32(0, "{self}\n"), payload), payload }
 }
