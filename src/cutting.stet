@@ -12,6 +12,8 @@ pub data TextPiece { glyphs: List<Glyph> }
 // What a reader is sent for a piece of text: a line with a word for each character, and then the
 // characters.
 pub fn TextPiece.payload(self) -> Text {
+  claim result.bytes == @glyphs.map(word_for).join(" ").bytes + ['\n'] + characters_of(@glyphs)
+
   words = @glyphs.map(glyph => match glyph.drawing {
     :alone(id) | :first_of_pair(id) => "{id}"
     :second_of_pair => "+"
@@ -19,9 +21,21 @@ pub fn TextPiece.payload(self) -> Text {
   })
 
   var text = words.join(" ") + "\n"
-  for glyph in @glyphs { text.push_char(glyph.char) }
+  for at, glyph in @glyphs {
+    invariant text.bytes == words.join(" ").bytes + ['\n'] + characters_of(@glyphs[..at])
+
+    text.push_char(glyph.char)
+  }
+
   text
 }
+
+spec fn word_for(glyph: Glyph) -> Text {
+  if glyph.shape() is some(id) { return "{id}" }
+  if glyph.drawing is :second_of_pair { "+" } else { "-" }
+}
+
+spec fn characters_of(glyphs: [Glyph]) -> [u8] { glyphs.flat_map(glyph => "{glyph.char}".bytes) }
 
 // A mark stays with its letter even if the joining table gives it the wrong type. So do the
 // joiners, since a mark may follow one.
