@@ -4,6 +4,7 @@ import ./cutting { PieceSize, TextPiece }
 import ./font { Font }
 import ./manuscript { Manuscript, PageText }
 import ./page { Page }
+import ./piece { Kind }
 import ./records { Invalid }
 import ./shaping
 
@@ -57,6 +58,14 @@ fn undrawable(source: PageText, missing: shaping.NoShape) -> Invalid {
     line: source.first_line + source.text.char_list()[..missing.at].count(char => char == '\n'),
     problem: "the font has no {missing.form.name} shape for U+{code_point}",
   }
+}
+
+pub spec fn Book.piece_count(self, kind: Kind) -> Int {
+  if kind is :text { @text_piece_count } else { @font.shapes.all.size }
+}
+
+pub spec fn Book.is_current(self, kind: Kind, version: Str) -> Bool {
+  version == if kind is :shape { @font.edition } else { @revision }
 }
 
 // Pages are numbered from 1.

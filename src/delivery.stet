@@ -17,13 +17,23 @@ pub type Delivery { pub readonly book: Frozen<Book>, ledger: Ledger, reading: Re
       and every at in 0..reading.next_need { not @ledger.is_missing(reading.page.needs[at]) }
   }
 
+  claim every kind: Kind { @ledger.piece_count(kind) == @book.piece_count(kind) }
+  claim every method { identical(@book, old @book) }
+
 // The page that's being sent, and the last one that the reader asked for.
 type Reading { number: Int, page: Page, last_number: Int, next_need: Size = 0 }
+
+// The first and the last of the pages that the reader is still waiting for.
+pub spec fn Delivery.request(self) -> (Int, Int)? {
+  reading = try @reading
+  (reading.number, reading.last_number)
+}
 
 pub type Message = parcel(Parcel) | ready(page_number: Int, first_piece: Size, piece_count: Size)
 
 pub fn new(take opened: Frozen<Book>) -> Delivery {
   claim every piece: Piece { result.ledger.is_missing(piece) }
+  claim identical(result.book, old opened) and result.request() is none
 
   Delivery {
     ledger: ledger.new(opened.text_piece_count, opened.font.shapes.all.size),
@@ -41,6 +51,8 @@ pub fn Delivery.read(edit self, first: Int, last: Int) fails NoSuchPage {
     @reading is some(reading) and reading.number == first and reading.last_number == last
   }
 
+  claim if fails { identical(self, old self) }
+
   if not 1 <= first <= last <= @book.pages.size { fail NoSuchPage {} }
   @reading = Reading { number: first, page: @book.page(first), last_number: last }
 }
@@ -50,9 +62,13 @@ pub data Stale {}
 // `version` is the book's revision or the font's edition that the reader's pieces came from.
 pub fn Delivery.add_held(edit self, kind: Kind, version: Str, spans: [Span]) {
   // Shapes from another edition, and text from another revision, never count as held.
-  claim if succeeds {
-    version == if kind is :shape { @book.font.edition } else { @book.revision }
-  }
+  claim (fails Stale) == not @book.is_current(kind, version)
+
+  // Any other list is accepted, unless it names a piece that doesn't exist.
+  claim succeeds
+    == (@book.is_current(kind, version)
+      and every span in spans { span.last < @book.piece_count(kind) })
+  claim if fails { identical(self, old self) }
 
   claim every piece: Piece {
     @ledger.holds(piece)
@@ -61,6 +77,7 @@ pub fn Delivery.add_held(edit self, kind: Kind, version: Str, spans: [Span]) {
   }
 
   claim identical(@ledger.in_flight, (old @ledger).in_flight)
+  claim @request() == (old self).request()
 
   current = match kind {
     :text => @book.revision
@@ -79,9 +96,15 @@ pub fn Delivery.answer(edit self, piece: Piece, checksum: u32?) -> Outcome {
         or (each == piece and checksum is some(sum) and (old @ledger).in_flight.get(piece) == sum))
   }
 
-  claim every other, sum in (old @ledger).in_flight {
-    other == piece or @ledger.in_flight.get(other) == sum
+  // Whatever the answer, that piece is no longer waited for, and all the others still are.
+  claim not @ledger.in_flight.has(piece)
+  claim every other: Piece {
+    other == piece or @ledger.in_flight.get(other) == (old @ledger).in_flight.get(other)
   }
+
+  claim (result is :not_in_flight) == not (old @ledger).in_flight.has(piece)
+  claim if result is :not_in_flight { identical(self, old self) }
+  claim @request() == (old self).request()
 
   outcome = @ledger.answer(piece, checksum)
 

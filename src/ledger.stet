@@ -11,9 +11,17 @@ pub type Ledger {
   pub readonly in_flight: Map<Piece, u32>,  // each with its checksum
 }
   claim @in_flight.size <= window
+  claim every method {
+    every kind: Kind { @piece_count(kind) == (old self).piece_count(kind) }
+  }
+
+pub spec fn Ledger.piece_count(self, kind: Kind) -> Int {
+  if kind is :text { @held_text.size } else { @held_shapes.size }
+}
 
 pub fn new(text_piece_count: Size, shape_count: Size) -> Ledger {
   claim every piece: Piece { result.is_missing(piece) }
+  claim result.piece_count(:text) == text_piece_count and result.piece_count(:shape) == shape_count
 
   Ledger {
     held_text: List.filled(text_piece_count, false),
@@ -64,6 +72,8 @@ pub fn Ledger.answer(edit self, piece: Piece, checksum: u32?) -> Outcome {
     every other: Piece { @is_missing(other) == (old self).is_missing(other) }
   }
 
+  claim if result is :not_in_flight { identical(self, old self) }
+
   expected = @in_flight.swap_remove(piece) else return :not_in_flight
   if checksum != expected { return :damaged }
   match piece.kind {
@@ -85,6 +95,8 @@ pub fn Ledger.add_held(edit self, kind: Kind, spans: [Span]) fails NoSuchPiece {
   }
 
   claim identical(@in_flight, old @in_flight)
+  claim fails == any span in spans { span.last >= @piece_count(kind) }
+  claim if fails { identical(self, old self) }
 
   match kind {
     :text => set_all(edit @held_text, spans)
