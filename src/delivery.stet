@@ -142,8 +142,22 @@ pub fn Delivery.next_message(edit self) -> Message? {
     follows(before, result is some(:ready(_, _, _)), @reading)
   }
 
+  claim if (old @reading) is none { @reading is none }
+
+  // A page whose pieces are all held is ready at once, whatever else is on its way.
+  claim if (old @reading) is some(reading)
+      and reading.page.needs.all(piece => @ledger.holds(piece)) {
+    result is some(:ready(_, _, _))
+  }
+
   // The server never waits for a reader that has answered every piece.
   claim if result is none { @reading is none or not @ledger.in_flight.is_empty() }
+
+  // Nor does it wait for an answer to a piece that it didn't send.
+  claim every piece, _ in @ledger.in_flight {
+    (old @ledger).in_flight.has(piece)
+      or (result is some(:parcel(parcel)) and parcel.piece == piece)
+  }
 
   // Sending a piece doesn't make it held, or disturb those that are on their way.
   claim every piece, checksum in (old @ledger).in_flight {
