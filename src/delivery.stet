@@ -5,7 +5,11 @@ import ./page { Page }
 import ./piece { Kind, Parcel, Piece, Span, is_listed }
 import ./shapes { ShapeId, Shapes }
 
-pub type Delivery { pub readonly book: Frozen<Book>, ledger: Ledger, reading: Reading? = none }
+pub type Delivery {
+  pub readonly book: Frozen<Book>,
+  pub readonly ledger: Ledger,
+  reading: Reading? = none,
+}
   claim if @reading is some(reading) {
     1 <= reading.number <= reading.last_number <= @book.pages.size
       and identical(reading.page, @book.page(reading.number))

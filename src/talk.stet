@@ -5,6 +5,7 @@ import server/listener
 import ./delivery { Delivery }
 import ./ledger
 import ./library { Library }
+import ./piece { Piece, is_listed }
 import ./protocol { Command, Refusal }
 
 // A connection to a large font's book holds a flag for each shape, and one shaped page. Turning
@@ -34,6 +35,24 @@ pub fn handle_connection(edit connection: listener.Connection, shelf: Library) {
 
 // Returns the command's reply, which is empty if it has none.
 fn run_command(command: Command, shelf: Library, edit session: Delivery?) -> Text fails Refusal {
+  claim if fails refusal { refusal_for(command, shelf, old session) == refusal }
+  claim if succeeds { refusal_for(command, shelf, old session) is none }
+
+  // A refused command changes nothing, and nor does asking for the books.
+  claim if fails or command is :books { identical(session, old session) }
+
+  // A book is opened with nothing held, on its way or asked for.
+  claim if succeeds and command is :open(name) {
+    session is some(open)
+      and identical(open.book, shelf.books[name])
+      and open.request() is none
+      and every piece: Piece { open.ledger.is_missing(piece) }
+  }
+
+  claim if succeeds and (old session) is some(before) {
+    session is some(after) and obeys(command, before, after)
+  }
+
   match command {
     :books => protocol.catalog(shelf)
     :open(name) => {
@@ -63,6 +82,48 @@ fn run_command(command: Command, shelf: Library, edit session: Delivery?) -> Tex
       if open.answer(piece, checksum) is :not_in_flight { fail :not_in_flight }
       ""
     }
+  }
+}
+
+// Why the command has to be refused, or none if it has to be accepted.
+spec fn refusal_for(command: Command, shelf: Library, session: Delivery?) -> Refusal? {
+  open = session else return match command {
+    :books => none
+    :open(name) => if shelf.books.has(name) { none } else { :no_such_book }
+    else => :not_open
+  }
+
+  match command {
+    :open(_) => :already_open
+    :have(kind, version, _) if not open.book.is_current(kind, version) => :stale
+    :have(kind, _, spans) if spans.any(span => span.last >= open.book.piece_count(kind)) =>
+      :no_such_piece
+    :read(first, last) if not 1 <= first <= (last else first) <= open.book.pages.size =>
+      :no_such_page
+    :answer(piece, _) if not open.ledger.in_flight.has(piece) => :not_in_flight
+    else => none
+  }
+}
+
+// All that an accepted command does to an open book. Only `read` changes the request, only a list
+// or the right checksum makes a piece held, and only its own answer ends the wait for a piece.
+spec fn obeys(command: Command, before: Delivery, after: Delivery) -> Bool {
+  request: (Int, Int)? = match command {
+    :read(first, last) => (first, last else before.book.pages.size)
+    else => before.request()
+  }
+
+  identical(after.book, before.book) and after.request() == request and every piece: Piece {
+    sent_checksum = before.ledger.in_flight.get(piece)
+    is_answered = command is :answer(answered, _) and answered == piece
+    is_acknowledged = match command {
+      :have(kind, _, spans) => piece.kind == kind and is_listed(spans, piece.number)
+      :answer(_, some(checksum)) => is_answered and sent_checksum == checksum
+      else => false
+    }
+
+    after.ledger.holds(piece) == (before.ledger.holds(piece) or is_acknowledged)
+      and after.ledger.in_flight.get(piece) == if is_answered { none } else { sent_checksum }
   }
 }
 
