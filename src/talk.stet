@@ -20,6 +20,9 @@ pub const options: listener.Options = listener.Options {
 pub fn handle_connection(edit connection: listener.Connection, shelf: Library) {
   var session: Delivery? = none  // This is none until a book is opened.
   loop {
+    // Whenever the server waits for a line, it has sent all that it can.
+    invariant if session is some(open) { is_readers_turn(open) }
+
     connection.mark_idle()  // A shutdown doesn't wait for a connection that is between requests.
     line = connection.read_line(protocol.max_line_size)
 
@@ -127,7 +130,25 @@ spec fn obeys(command: Command, before: Delivery, after: Delivery) -> Bool {
   }
 }
 
+// The reader has every page that it asked for, or else it owes an answer.
+spec fn is_readers_turn(open: Delivery) -> Bool {
+  open.request() is none or not open.ledger.in_flight.is_empty()
+}
+
 fn send_what_is_due(edit connection: listener.Connection, edit open: Delivery) {
+  claim if succeeds { is_readers_turn(open) }
+
+  // Each message that's due is sent once, before the next is taken, and nothing else is sent.
+  claim before listener.Connection.send(_, bytes) {
+    last Delivery.next_message returned some(message) and bytes == protocol.encode(message).bytes
+  }
+
+  claim before Delivery.next_message(_) {
+    listener.Connection.send.calls.size == Delivery.next_message.calls.size
+  }
+
+  claim if succeeds { last Delivery.next_message returned none }
+
   while open.next_message() is some(message) {
     connection.send(protocol.encode(message))
     give_others_a_turn()
