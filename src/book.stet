@@ -21,15 +21,36 @@ pub type Book {
   // This is a hash of the pieces of text, so it also changes if they're cut or shaped another way.
   pub readonly revision: Text,
 }
+  // Each page's numbers end where the next page's begin. If two pieces shared a number, a reader
+  // that held one would seem to hold the other.
+  claim every at, stored in @pages {
+    pieces_of(@font, stored.text, @piece_size) returns pieces
+      and stored.first_piece + pieces.size == end_of(@pages, at, @text_piece_count)
+  }
+
+// The number that follows those of the pieces of pages[at].
+spec fn end_of(pages: [StoredPage], at: Int, piece_count: Int) -> Int {
+  pages.get(at + 1)?.first_piece else piece_count
+}
 
 // Pieces of text are numbered from 0, through the whole book.
 pub data StoredPage { text: Text, first_piece: Size }
 
 // Shapes every page once, so that a character that the font lacks is found before any reader is.
 pub fn new(take source: Manuscript, take typeface: Frozen<Font>, piece_size: PieceSize) -> Book {
+  claim if succeeds {
+    identical(result.font, old typeface)
+      and result.pages.map(each => each.text) == (old source).pages.map(each => each.text)
+  }
+
   Manuscript { font_name, pages: texts } = take source
   var pages = List<StoredPage>(), text_piece_count: Size = 0, hash = Sha256.new()
   for each in take texts {
+    invariant every at, stored in pages {
+      pieces_of(typeface, stored.text, piece_size) returns cut
+        and stored.first_piece + cut.size == end_of(pages, at, text_piece_count)
+    }
+
     pieces = pieces_of(typeface, each.text, piece_size) catch e { fail undrawable(each, e) }
     for piece in pieces {
       payload = piece.payload()
@@ -76,6 +97,7 @@ pub fn Book.page(self, number: Int) -> Page {
   claim cutting.joined(result.text)
     == shaping.shape_page(@font, @pages[number - 1].text.char_list())
   claim identical(result.font, @font) and result.first_piece == @pages[number - 1].first_piece
+  claim result.first_piece + result.text.size == end_of(@pages, number - 1, @text_piece_count)
 
   // No cut separates a letter from its vowel marks, or from the letter that it merges with.
   claim cutting.keeps_marks(result.text)
