@@ -1,7 +1,7 @@
 // Cuts a page's text into pieces. The page is shaped first, and each piece carries its own glyphs,
 // so a cut can't change a letter's form, even in the middle of a word.
 import unicode
-import ./joining { zero_width_joiner, zero_width_non_joiner }
+import ./joining { is_vowel_mark, zero_width_joiner, zero_width_non_joiner }
 import ./shaping { Glyph, has_whole_pairs, is_pair }
 
 // A number of characters.
@@ -45,26 +45,6 @@ fn stays_with_previous(glyph: Glyph) -> Bool {
     or glyph.char == zero_width_joiner
     or glyph.char == zero_width_non_joiner
     or unicode.category(glyph.char) is :nonspacing_mark | :spacing_mark | :enclosing_mark
-}
-
-// Every combining mark in Unicode's Arabic blocks. They're written out, so that the claims don't
-// rest on the test above, or on the joining table.
-spec fn is_vowel_mark(char: Char) -> Bool {
-  match char {
-    '\u{64b}'..='\u{652}' => true              // the tanwin, fatha, damma, kasra, shadda and sukun
-    '\u{653}'..='\u{655}' => true              // the madda, and the hamzas above and below
-    '\u{656}'..='\u{65f}' | '\u{670}' => true  // other vowel signs, and the dagger alef
-    '\u{610}'..='\u{61a}' => true              // honorifics and small Quranic signs
-
-    // The Quranic marks of pausing and recitation.
-    '\u{6d6}'..='\u{6dc}' | '\u{6df}'..='\u{6e4}' => true
-    '\u{6e7}'..='\u{6e8}' | '\u{6ea}'..='\u{6ed}' => true
-
-    // More Quranic marks and vowel signs, from the extended blocks.
-    '\u{897}'..='\u{89f}' | '\u{8ca}'..='\u{8e1}' | '\u{8e3}'..='\u{8ff}' => true
-    '\u{10efa}'..='\u{10eff}' => true
-    else => false
-  }
 }
 
 // No piece takes a vowel mark from its letter, even across a joiner or a non-joiner.

@@ -45,8 +45,40 @@ pub fn parse(file: Str) -> JoiningTable fails Invalid {
 pub const zero_width_non_joiner: Char = '\u{200c}'
 pub const zero_width_joiner: Char = '\u{200d}'
 
+// Every combining mark in Unicode's Arabic blocks. They're written out, so that the claims don't
+// rest on the joining table, or on the categories that the code looks up.
+pub spec fn is_vowel_mark(char: Char) -> Bool {
+  match char {
+    '\u{64b}'..='\u{652}' => true              // the tanwin, fatha, damma, kasra, shadda and sukun
+    '\u{653}'..='\u{655}' => true              // the madda, and the hamzas above and below
+    '\u{656}'..='\u{65f}' | '\u{670}' => true  // other vowel signs, and the dagger alef
+    '\u{610}'..='\u{61a}' => true              // honorifics and small Quranic signs
+
+    // The Quranic marks of pausing and recitation.
+    '\u{6d6}'..='\u{6dc}' | '\u{6df}'..='\u{6e4}' => true
+    '\u{6e7}'..='\u{6e8}' | '\u{6ea}'..='\u{6ed}' => true
+
+    // More Quranic marks and vowel signs, from the extended blocks.
+    '\u{897}'..='\u{89f}' | '\u{8ca}'..='\u{8e1}' | '\u{8e3}'..='\u{8ff}' => true
+    '\u{10efa}'..='\u{10eff}' => true
+    else => false
+  }
+}
+
 // A character that the table leaves out gets Unicode's default.
 pub fn JoiningTable.type_of(self, char: Char) -> JoiningType {
+  claim if @types.get(char) is some(listed) { result == listed }
+
+  // Unless the table says otherwise, letters join across a vowel mark and to a joiner, but not
+  // across a non-joiner, a space or a line's end.
+  claim if not @types.has(char) {
+    match char {
+      '\u{200d}' => result is :join_causing
+      '\u{200c}' | ' ' | '\n' => result is :non_joining
+      else => if is_vowel_mark(char) { result is :transparent }
+    }
+  }
+
   if @types.get(char) is some(listed) { return listed }
   if char == zero_width_joiner { return :join_causing }
   if char == zero_width_non_joiner { return :non_joining }

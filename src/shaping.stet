@@ -60,6 +60,8 @@ spec fn follows_merge(first: Glyph, second: Glyph, merged: ShapeId?) -> Bool {
   }
 }
 
+spec fn needs_no_shape(char: Char) -> Bool { char == '\n' or unicode.is_default_ignorable(char) }
+
 // The font can't draw the character at position `at`.
 pub data NoShape { at: Size, char: Char, form: Form }
 
@@ -97,6 +99,21 @@ pub fn shape_page(font: Font, chars: [Char]) -> List<Glyph> fails NoShape {
         }
       }
     }
+  }
+
+  // No letter goes undrawn, and a page is refused only for a shape that it needs and the font
+  // lacks.
+  claim if succeeds {
+    every glyph in result {
+      if glyph.drawing is :invisible { needs_no_shape(glyph.char) }
+    }
+  }
+
+  claim if fails missing {
+    chars.get(missing.at) == missing.char
+      and joining.forms(types_of(font, chars))[missing.at] == missing.form
+      and not font.letters.has((missing.char, missing.form))
+      and not needs_no_shape(missing.char)
   }
 
   types = types_of(font, chars)
