@@ -28,6 +28,8 @@ pub type Book {
       and stored.first_piece + pieces.size == end_of(@pages, at, @text_piece_count)
   }
 
+  claim every stored in @pages { stored.first_piece <= @text_piece_count }
+
 // The number that follows those of the pieces of pages[at].
 spec fn end_of(pages: [StoredPage], at: Int, piece_count: Int) -> Int {
   pages.get(at + 1)?.first_piece else piece_count
@@ -92,12 +94,15 @@ pub spec fn Book.is_current(self, kind: Kind, version: Str) -> Bool {
 // Pages are numbered from 1.
 pub fn Book.page(self, number: Int) -> Page {
   require 1 <= number <= @pages.size
+  claim never panics
+  claim terminates
 
   // Wherever the pieces are cut, they have the glyphs of the page as it's shaped in one go.
   claim cutting.joined(result.text)
     == shaping.shape_page(@font, @pages[number - 1].text.char_list())
   claim identical(result.font, @font) and result.first_piece == @pages[number - 1].first_piece
   claim result.first_piece + result.text.size == end_of(@pages, number - 1, @text_piece_count)
+  claim every piece in result.needs { piece.number < @piece_count(piece.kind) }
 
   // No cut separates a letter from its vowel marks, or from the letter that it merges with.
   claim cutting.keeps_marks(result.text)

@@ -57,6 +57,10 @@ pub spec fn keeps_marks(pieces: [TextPiece]) -> Bool {
 }
 
 pub spec fn joined(pieces: [TextPiece]) -> [Glyph] {
+  claim every piece in pieces {
+    every glyph in piece.glyphs { result.has(glyph) }
+  }
+
   last = pieces.last() else return []
   joined(pieces[..pieces.size - 1]) + last.glyphs
 }

@@ -21,7 +21,12 @@ pub type Delivery {
       and every at in 0..reading.next_need { not @ledger.is_missing(reading.page.needs[at]) }
   }
 
+  // The ledger has a place for each piece that may be sent.
   claim every kind: Kind { @ledger.piece_count(kind) == @book.piece_count(kind) }
+  claim if @reading is some(reading) {
+    every piece in reading.page.needs { piece.number < @book.piece_count(piece.kind) }
+  }
+
   claim every method { identical(@book, old @book) }
 
 // The page that's being sent, and the last one that the reader asked for.
@@ -119,6 +124,9 @@ pub fn Delivery.answer(edit self, piece: Piece, checksum: u32?) -> Outcome {
 
 // Returns none if there's nothing to send until the reader says more.
 pub fn Delivery.next_message(edit self) -> Message? {
+  claim never panics
+  claim terminates
+
   // A piece is sent only if the page needs it, and it's neither held nor on its way.
   claim if result is some(:parcel(parcel)) {
     (old @ledger).is_missing(parcel.piece)

@@ -18,6 +18,8 @@ pub type Font {
   // This is a hash of the shapes, so nobody can change one and forget to change the edition.
   pub readonly edition: Text,
 }
+  claim every _, id in @letters { id < @shapes.all.size }
+  claim every _, id in @merges { id < @shapes.all.size }
 
 // What has been read of a font's shapes.txt so far.
 type Draft {
@@ -26,6 +28,9 @@ type Draft {
   letters: Map<(Char, Form), ShapeId> = Map(),
   merges: Map<(ShapeId, ShapeId), ShapeId> = Map(),
 }
+  claim every _, id in @ids { id < @shapes.all.size }
+  claim every _, id in @letters { id < @shapes.all.size }
+  claim every _, id in @merges { id < @shapes.all.size }
 
 pub fn parse(take joining_table: JoiningTable, file: Str) -> Font fails Invalid {
   var draft = Draft {}

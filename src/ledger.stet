@@ -11,6 +11,7 @@ pub type Ledger {
   pub readonly in_flight: Map<Piece, u32>,  // each with its checksum
 }
   claim @in_flight.size <= window
+  claim every piece, _ in @in_flight { piece.number < @piece_count(piece.kind) }
   claim every method {
     every kind: Kind { @piece_count(kind) == (old self).piece_count(kind) }
   }
@@ -45,6 +46,7 @@ pub fn Ledger.is_window_full(self) -> Bool { @in_flight.size == window }
 
 pub fn Ledger.mark_sent(edit self, piece: Piece, checksum: u32) {
   proved require @is_missing(piece) and not @is_window_full()
+  proved require piece.number < @piece_count(piece.kind)
   claim @in_flight.get(piece) == checksum
   claim every other: Piece { @holds(other) == (old self).holds(other) }
   claim every other: Piece {

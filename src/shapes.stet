@@ -40,6 +40,7 @@ pub fn Shapes.with_components(self, drawn: [ShapeId]) -> List<ShapeId> {
 
   var visited = 0
   while visited < found.ids.size {
+    decreases @all.size - visited
     invariant every id in found.ids { id < @all.size }
 
     // Each shape that has been visited has had its components added.
@@ -51,6 +52,8 @@ pub fn Shapes.with_components(self, drawn: [ShapeId]) -> List<ShapeId> {
       drawn.has(id) or any user in found.ids { @all[user].components.has(id) }
     }
 
+    // No shape is found twice, so there are no more to visit than the font has.
+    proof pigeonhole_in_range(found.ids, id => id, 0, @all.size)
     found.add_all(@all[found.ids[visited]].components)
     visited += 1
   }
@@ -61,6 +64,9 @@ pub fn Shapes.with_components(self, drawn: [ShapeId]) -> List<ShapeId> {
 // A set that can be read in order while it grows.
 type Found { ids: List<ShapeId> = [], seen: Set<ShapeId> = Set() }
   claim every id: ShapeId { @seen.has(id) == @ids.has(id) }
+  claim every later in 0..@ids.size {
+    every earlier in 0..later { @ids[earlier] != @ids[later] }
+  }
 
 fn Found.add_all(edit self, more: [ShapeId]) {
   claim @ids.starts_with(old @ids)

@@ -60,6 +60,12 @@ spec fn follows_merge(first: Glyph, second: Glyph, merged: ShapeId?) -> Bool {
   }
 }
 
+pub spec fn are_in_font(font: Font, glyphs: [Glyph]) -> Bool {
+  every glyph in glyphs {
+    if glyph.shape() is some(id) { id < font.shapes.all.size }
+  }
+}
+
 spec fn needs_no_shape(char: Char) -> Bool { char == '\n' or unicode.is_default_ignorable(char) }
 
 // The font can't draw the character at position `at`.
@@ -115,6 +121,8 @@ pub fn shape_page(font: Font, chars: [Char]) -> List<Glyph> fails NoShape {
       and not font.letters.has((missing.char, missing.form))
       and not needs_no_shape(missing.char)
   }
+
+  claim if succeeds { are_in_font(font, result) }
 
   types = types_of(font, chars)
   forms = joining.forms(types)

@@ -38,6 +38,8 @@ pub fn handle_connection(edit connection: listener.Connection, shelf: Library) {
 
 // Returns the command's reply, which is empty if it has none.
 fn run_command(command: Command, shelf: Library, edit session: Delivery?) -> Text fails Refusal {
+  claim never panics
+  claim terminates
   claim if fails refusal { refusal_for(command, shelf, old session) == refusal }
   claim if succeeds { refusal_for(command, shelf, old session) is none }
 
