@@ -122,7 +122,7 @@ test "a new edition makes held shapes stale, and a new revision makes held text 
   })
 }
 
-const door_pages: List<Text> = ["باب\n", "لَا\n", "تاب\n"]
+fn door_reader() -> Reader { Reader(model.in_tiny_font(["باب\n", "لَا\n", "تاب\n"])) }
 
 // Connects, and acknowledges each piece from `first_page` on, until the server goes quiet or away.
 fn read_on(connection: Str, take reader: Reader, first_page: Int) -> Reader {
@@ -141,7 +141,7 @@ fn read_on(connection: Str, take reader: Reader, first_page: Int) -> Reader {
 test "readers at the same time each get their own pages and shapes" with scenarios {
   with_server(() => {
     readers = simulate(only: [], () => {
-      tasks.map_index(3, i => read_on("reader-{i}", Reader(door_pages), i + 1))
+      tasks.map_index(3, i => read_on("reader-{i}", door_reader(), i + 1))
     })
 
     expect readers.map(reader => reader.ready_pages) == [[1, 2, 3], [2, 3], [3]]
@@ -151,7 +151,7 @@ test "readers at the same time each get their own pages and shapes" with scenari
 // A server that crashes is started again when `simulate` returns.
 test "a reader continues after a crash or a lost connection" with scenarios {
   with_server(() => {
-    interrupted = simulate(() => read_on("a", Reader(door_pages), 1))
+    interrupted = simulate(() => read_on("a", door_reader(), 1))
     expect read_on("b", interrupted, 1).ready_pages == [1, 2, 3]
   })
 }

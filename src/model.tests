@@ -1,25 +1,48 @@
-// A reading app for books in the tiny font, which checks all that it's sent against the spec. It
-// calls none of the server's code.
+// A reading app, which checks all that it's sent against the spec. It calls none of the server's
+// code.
 import crc
 import ./tiny_font
+
+// What a book should come to. A page has a word for each character, as a piece of text does.
+pub data Expected { pages: List<ExpectedPage>, shapes: List<ExpectedShape> }
+pub data ExpectedPage { text: Text, words: List<Text> }
+pub data ExpectedShape { components: List<Int>, outline: Text }
+
+fn Expected.needed_shapes(self, page_number: Int) -> Set<Int> {
+  var needed = Set.of(@pages[page_number - 1].words.filter_map(word => word.to_int()))
+  for number, shape in reverse @shapes {
+    if needed.has(number) { needed.extend(shape.components) }
+  }
+
+  needed
+}
+
+fn ExpectedShape.payload(self) -> Text {
+  var words = List<Text>()
+  for number in @components { words.push_unique("{number}") }
+  words.join(" ") + "\n" + @outline
+}
 
 data Received { kind: Text, number: Int, checksum: u32, payload: Text }
 
 pub type Reader {
-  pages: List<Text>,
+  book: Expected,
   held: Map<(Text, Int), Text> = Map(),
   versions: Map<Text, Text> = Map(),
   input: List<u8> = [],
   unanswered: List<Received> = [],
+  wanted_pages: List<Int> = [],              // The first is the one that's being read.
+  page_pieces: List<Int> = [],               // the numbers of the text that has come for that page
   pub readonly ready_pages: List<Int> = [],  // since the last `read`
 }
 
-pub fn Reader.new(pages: [Text]) -> Reader { Reader { pages: copy pages } }
+pub fn Reader.new(take book: Expected) -> Reader { Reader { book } }
 
 // Returns the lines that begin a connection. Whatever was unanswered on the last one is lost.
 pub fn Reader.connect(edit self, book_name: Str) -> Text {
   @input.clear()
   @unanswered.clear()
+  @wanted_pages.clear()
   var lines = "open {book_name}\n"
   for (kind, number), _ in @held { lines.add("have {kind} {@versions[kind]} {number}\n") }
   lines
@@ -29,6 +52,8 @@ pub fn Reader.connect(edit self, book_name: Str) -> Text {
 pub fn Reader.forget_shape(edit self, number: Int) { @held.swap_remove(("shape", number)) }
 
 pub fn Reader.read(edit self, first_page: Int) -> Text {
+  @wanted_pages = List.filled_by(@book.pages.size + 1 - first_page, at => first_page + at)
+  @page_pieces.clear()
   @ready_pages.clear()
   "read {first_page}\n"
 }
@@ -79,9 +104,13 @@ fn Reader.check_piece(edit self, kind: Str, number: Int, checksum_hex: Str, payl
   expect Int(checksum).hex(8) == checksum_hex
   expect not @held.has((kind, number))
   expect not @unanswered.any(each => each.kind == kind and each.number == number)
+
+  page_number = @wanted_pages.first() else panic("{kind} {number} came, and no page was asked for")
   if kind == "shape" {
-    expect payload.ends_with("\no{number}")
-    expect @pages.any(page => needed_shapes(page).has(number))
+    expect payload == @book.shapes[number].payload()
+    expect @book.needed_shapes(page_number).has(number)
+  } else {
+    @page_pieces.push(number)
   }
 
   @unanswered.push(Received { kind, number, checksum, payload })
@@ -97,9 +126,12 @@ fn Reader.check_ready(edit self, page_number: Int, first: Int, count: Int) {
     text.add(piece_text)
   }
 
-  page = @pages[page_number - 1]
-  expect text == page and words == shape_words(page)
-  expect needed_shapes(page).all(number => @held.has(("shape", number)))
+  page = @book.pages[page_number - 1]
+  expect text == page.text and words == page.words
+  expect @book.needed_shapes(page_number).all(number => @held.has(("shape", number)))
+  expect @page_pieces.all(number => first <= number < first + count)
+  expect @wanted_pages.remove(0) == page_number
+  @page_pieces.clear()
   @ready_pages.push(page_number)
 }
 
@@ -114,12 +146,14 @@ fn number_of(name: Str) -> Int {
   rows.find_where(row => row[1] == name) else panic("no {name}")
 }
 
-fn needed_shapes(page: Str) -> List<Int> {
-  shape_words(page).filter_map(word => word.to_int()).flat_map(number => with_parts(number))
-}
-
-fn with_parts(number: Int) -> List<Int> {
-  rows[number][2].words().list().flat_map(name => with_parts(number_of(name))) + [number]
+pub fn in_tiny_font(pages: [Text]) -> Expected {
+  Expected {
+    pages: pages.map(text => ExpectedPage { text, words: shape_words(text) }),
+    shapes: rows.map(row => ExpectedShape {
+      components: row[2].words().map(name => number_of(name)),
+      outline: row[3],
+    }),
+  }
 }
 
 fn shape_words(page: Str) -> List<Text> {

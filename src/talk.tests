@@ -51,7 +51,7 @@ test "whatever a reader does, it's sent what the model says, and gets to the end
   only_book = Frozen.of(book.new(source, Frozen.of(tiny_font.new()), piece_size))
   shelf = Library { books: Map.of_pairs([("any", only_book)]) }
 
-  var link = Link { shelf, reader: Reader(pages) }, first_page = 1
+  var link = Link { shelf, reader: Reader(model.in_tiny_font(pages)) }, first_page = 1
   link.connect(first_page)
   for step in steps {
     match step {
