@@ -121,7 +121,7 @@ fn Reader.check_ready(edit self, page_number: Int, first: Int, count: Int) {
   for number in first..first + count {
     (shape_line, characters) = @held[("text", number)].cut('\n')
     piece_text = characters else panic("a piece of text has no characters")
-    expect number == first or not (is_mark(piece_text.char_list()[0]) or shape_line[0] == '+')
+    expect number == first or not (is_attached(piece_text.char_list()[0]) or shape_line[0] == '+')
     for word in shape_line.words() { words.push(word) }
     text.add(piece_text)
   }
@@ -135,7 +135,12 @@ fn Reader.check_ready(edit self, page_number: Int, first: Int, count: Int) {
   @ready_pages.push(page_number)
 }
 
-fn is_mark(char: Char) -> Bool { char is '\u{64e}' | '\u{651}' }
+fn is_mark(char: Char) -> Bool { char is '\u{64e}' | '\u{651}' | '\u{653}' | '\u{6d6}' }
+
+// A mark may follow a joiner, a non-joiner or a right-to-left mark.
+fn is_attached(char: Char) -> Bool {
+  is_mark(char) or char is '\u{200c}' | '\u{200d}' | '\u{200f}'
+}
 
 // The fields of each shape's row in the font.
 const rows: List<List<Text>> = tiny_font.shapes_file.lines()

@@ -1,6 +1,9 @@
 import ./book
+import ./font { Font }
+import ./joining
 import ./manuscript
-import ./model { Answer, Reader }
+import ./model { Answer, Expected, Reader }
+import ./random_book
 import ./tiny_font
 
 table Key | text: Str {
@@ -15,10 +18,9 @@ table Key | text: Str {
 }
 
 type SmallSize = Int where 1 <= it <= 6
-type TinyShape = Int where 0 <= it < 24
 
-// A u8 chooses among the pages or the unanswered pieces.
-type Step = answer(u8, Answer) | keep_all | turn_to(u8) | reconnect(forgotten: TinyShape?)
+// A u8 chooses among the pages, the shapes or the unanswered pieces.
+type Step = answer(u8, Answer) | keep_all | turn_to(u8) | reconnect(forgotten: u8?)
 
 // One reader's connection, without the socket.
 type Link { shelf: Library, reader: Reader, session: Delivery? = none }
@@ -41,17 +43,13 @@ fn Link.keep_all(edit self) {
   for _ in 0..@reader.unanswered_count() { @send(@reader.answer(0, :keep)) }
 }
 
-test "whatever a reader does, it's sent what the model says, and gets to the end" (
-  keys: [List<Key>; 3],
-  piece_size: SmallSize,
-  steps: [Step],
-) {
-  pages = keys.map(page => page.map(key => key.text).join("") + "\n")
-  source = manuscript.parse("font: tiny\n" + pages.join("---\n"))
-  only_book = Frozen.of(book.new(source, Frozen.of(tiny_font.new()), piece_size))
+fn check_session(typeface: Font, expected: Expected, piece_size: SmallSize, steps: [Step]) {
+  pages = expected.pages.map(page => page.text)
+  source = manuscript.parse("font: any\n" + pages.join("---\n"))
+  only_book = Frozen.of(book.new(source, Frozen.of(typeface), piece_size))
   shelf = Library { books: Map.of_pairs([("any", only_book)]) }
 
-  var link = Link { shelf, reader: Reader(model.in_tiny_font(pages)) }, first_page = 1
+  var link = Link { shelf, reader: Reader(expected) }, first_page = 1
   link.connect(first_page)
   for step in steps {
     match step {
@@ -65,7 +63,10 @@ test "whatever a reader does, it's sent what the model says, and gets to the end
         link.send(link.reader.read(first_page))
       }
       :reconnect(forgotten) => {
-        if forgotten is some(number) { link.reader.forget_shape(number) }
+        if forgotten is some(choice) {
+          link.reader.forget_shape(Int(choice) % expected.shapes.size)
+        }
+
         link.connect(first_page)
       }
     }
@@ -73,4 +74,23 @@ test "whatever a reader does, it's sent what the model says, and gets to the end
 
   while link.reader.unanswered_count() > 0 { link.keep_all() }
   expect link.reader.ready_pages == [1, 2, 3].filter(page => page >= first_page)
+}
+
+test "whatever a reader does, it's sent what the model says, and gets to the end" (
+  keys: [List<Key>; 3],
+  piece_size: SmallSize,
+  steps: [Step],
+) {
+  pages = keys.map(page => page.map(key => key.text).join("") + "\n")
+  check_session(tiny_font.new(), model.in_tiny_font(pages), piece_size, steps)
+}
+
+test "a reader is sent what the model says, whatever the font" (
+  seed: u64,
+  piece_size: SmallSize,
+  steps: [Step],
+) {
+  made_up = random_book.new(seed)
+  typeface = font.parse(joining.parse(made_up.joining_file()), made_up.shapes_file())
+  check_session(typeface, made_up.expected(), piece_size, steps)
 }
