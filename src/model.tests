@@ -24,13 +24,16 @@ fn ExpectedShape.payload(self) -> Text {
 }
 
 data Received { kind: Text, number: Int, checksum: u32, payload: Text }
+data SentList { kind: Text, version: Text, is_in_range: Bool = true }
 
 pub type Reader {
-  book: Expected,
+  pub readonly book: Expected,
   held: Map<(Text, Int), Text> = Map(),
   versions: Map<Text, Text> = Map(),
+  piece_counts: Map<Text, Int> = Map(),
   input: List<u8> = [],
   unanswered: List<Received> = [],
+  sent_lists: List<SentList> = [],           // those that have had no reply yet
   wanted_pages: List<Int> = [],              // The first is the one that's being read.
   page_pieces: List<Int> = [],               // the numbers of the text that has come for that page
   pub readonly ready_pages: List<Int> = [],  // since the last `read`
@@ -42,10 +45,54 @@ pub fn Reader.new(take book: Expected) -> Reader { Reader { book } }
 pub fn Reader.connect(edit self, book_name: Str) -> Text {
   @input.clear()
   @unanswered.clear()
+  @sent_lists.clear()
   @wanted_pages.clear()
   var lines = "open {book_name}\n"
-  for (kind, number), _ in @held { lines.add("have {kind} {@versions[kind]} {number}\n") }
+  for (kind, number) in @held.keys() { lines.add(@list(kind, "{number}")) }
   lines
+}
+
+fn Reader.list(edit self, kind: Str, spans: Str) -> Text {
+  @send_list(SentList { kind, version: @versions[kind] }, spans)
+}
+
+fn Reader.send_list(edit self, list: SentList, spans: Str) -> Text {
+  @sent_lists.push(list)
+  "have {list.kind} {list.version} {spans}\n"
+}
+
+// Gets shapes some other way, as from another book in the same font, and lists them.
+pub fn Reader.list_shapes(edit self, first: Int, last: Int) -> Text {
+  for number in first..=last { @held[("shape", number)] = @book.shapes[number].payload() }
+  @list("shape", "{first}-{last}")
+}
+
+// Keeps a piece that has come, and lists it, though it still owes an answer.
+pub fn Reader.list_unanswered(edit self, at: Size) -> Text {
+  piece = @unanswered[at]
+  @held[(piece.kind, piece.number)] = piece.payload
+  @list(piece.kind, "{piece.number}")
+}
+
+pub type ListFault = unknown_version | other_kinds_version | past_the_end
+
+// Lists every piece of one kind, in a way that has to be refused.
+pub fn Reader.list_wrongly(edit self, kind: Str, fault: ListFault) -> Text {
+  version: Text = match fault {
+    :unknown_version => "0123456789abcdef"
+    :other_kinds_version => @versions[if kind == "text" { "shape" } else { "text" }]
+    :past_the_end => @versions[kind]
+  }
+
+  count = @piece_counts[kind]
+  is_in_range = fault is not :past_the_end
+  numbers = List.filled_by(if is_in_range { count } else { count + 1 }, number => "{number}")
+  @send_list(SentList { kind, version, is_in_range }, numbers.join(" "))
+}
+
+// The publisher has changed this shape. The app isn't told, and keeps what it holds.
+pub fn Reader.expect_outline(edit self, number: Int, outline: Str) {
+  @book.shapes[number].outline = outline
 }
 
 // Drops a shape from storage, as an app may between connections.
@@ -80,10 +127,12 @@ pub fn Reader.receive(edit self, bytes: [u8]) {
     line = @input[..line_size].utf8_lossy()
     var size = line_size + 1
     match line.words().list() {
-      ["opened", _, "text", revision, _, "shape", edition, _] => {
-        @versions = Map.of_pairs([("text", revision), ("shape", edition)])
+      ["opened", _, "text", revision, text_count, "shape", edition, shape_count] => {
+        @note_version("text", revision, int(text_count))
+        @note_version("shape", edition, int(shape_count))
       }
-      ["ok"] | ["bye", "shutdown"] => {}
+      ["ok"] | ["error", _] => @check_list_reply(line)
+      ["bye", "shutdown"] => {}
       ["ready", page, first, count] => @check_ready(int(page), int(first), int(count))
       [kind, number, payload_size, checksum] => {
         payload = (@input.slice(size, size + int(payload_size) + 1) else return).utf8_lossy()
@@ -99,11 +148,27 @@ pub fn Reader.receive(edit self, bytes: [u8]) {
 
 fn int(word: Str) -> Int { word.to_int() else panic("{word} isn't a number") }
 
+fn Reader.note_version(edit self, kind: Str, version: Str, piece_count: Int) {
+  if @versions.get(kind) != version { @held.retain((key, _) => key.0 != kind) }
+  @versions[kind] = version
+  @piece_counts[kind] = piece_count
+}
+
+fn Reader.check_list_reply(edit self, line: Str) {
+  list = @sent_lists.remove(0)
+  if list.version != @versions[list.kind] {
+    expect line == "error stale"
+  } else {
+    expect line == if list.is_in_range { "ok" } else { "error no-such-piece" }
+  }
+}
+
 fn Reader.check_piece(edit self, kind: Str, number: Int, checksum_hex: Str, payload: Str) {
   checksum = crc.crc32(0, "{kind} {number}\n{payload}")
   expect Int(checksum).hex(8) == checksum_hex
   expect not @held.has((kind, number))
   expect not @unanswered.any(each => each.kind == kind and each.number == number)
+  expect @unanswered.size < 64
 
   page_number = @wanted_pages.first() else panic("{kind} {number} came, and no page was asked for")
   if kind == "shape" {
@@ -128,7 +193,10 @@ fn Reader.check_ready(edit self, page_number: Int, first: Int, count: Int) {
 
   page = @book.pages[page_number - 1]
   expect text == page.text and words == page.words
-  expect @book.needed_shapes(page_number).all(number => @held.has(("shape", number)))
+  for number in @book.needed_shapes(page_number) {
+    expect @held.get(("shape", number)) == @book.shapes[number].payload()
+  }
+
   expect @page_pieces.all(number => first <= number < first + count)
   expect @wanted_pages.remove(0) == page_number
   @page_pieces.clear()

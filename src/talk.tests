@@ -1,8 +1,9 @@
 import ./book
-import ./font { Font }
+import ./font
 import ./joining
 import ./manuscript
-import ./model { Answer, Expected, Reader }
+import ./model { Answer, Expected, ListFault, Reader }
+import ./piece { Kind }
 import ./random_book
 import ./tiny_font
 
@@ -20,7 +21,25 @@ table Key | text: Str {
 type SmallSize = Int where 1 <= it <= 6
 
 // A u8 chooses among the pages, the shapes or the unanswered pieces.
-type Step = answer(u8, Answer) | keep_all | turn_to(u8) | reconnect(forgotten: u8?)
+type Step =
+  | answer(u8, Answer)
+  | keep_all
+  | turn_to(u8)
+  | reconnect(forgotten: u8?)
+  | list_shapes(u8, u8)
+  | list_unanswered(u8)
+  | list_wrongly(Kind, ListFault)
+  | restart(redrawn: u8?, piece_size: SmallSize)
+
+// What the server is started with.
+data Setup { joining_file: Text, shapes_file: Text, pages: List<Text>, piece_size: SmallSize }
+
+fn Setup.load(self) -> Library {
+  typeface = font.parse(joining.parse(@joining_file), @shapes_file)
+  source = manuscript.parse("font: any\n" + @pages.join("---\n"))
+  only_book = Frozen.of(book.new(source, Frozen.of(typeface), @piece_size))
+  Library { books: Map.of_pairs([("any", only_book)]) }
+}
 
 // One reader's connection, without the socket.
 type Link { shelf: Library, reader: Reader, session: Delivery? = none }
@@ -28,7 +47,7 @@ type Link { shelf: Library, reader: Reader, session: Delivery? = none }
 fn Link.send(edit self, lines: Str) {
   for line in lines.lines() {
     command = protocol.parse_command(line) else panic("the reader sent {line}")
-    @reader.receive(run_command(command, @shelf, edit @session))
+    @reader.receive(run_command(command, @shelf, edit @session) catch refusal { refusal.line() })
     edit open = @session else panic("the reader begins by opening a book")
     while open.next_message() is some(message) { @reader.receive(protocol.encode(message)) }
   }
@@ -43,30 +62,46 @@ fn Link.keep_all(edit self) {
   for _ in 0..@reader.unanswered_count() { @send(@reader.answer(0, :keep)) }
 }
 
-fn check_session(typeface: Font, expected: Expected, piece_size: SmallSize, steps: [Step]) {
-  pages = expected.pages.map(page => page.text)
-  source = manuscript.parse("font: any\n" + pages.join("---\n"))
-  only_book = Frozen.of(book.new(source, Frozen.of(typeface), piece_size))
-  shelf = Library { books: Map.of_pairs([("any", only_book)]) }
+fn redraw(edit setup: Setup, edit reader: Reader, number: Int) {
+  outline = reader.book.shapes[number].outline
+  setup.shapes_file = setup.shapes_file.replace("; {outline}\n", "; new {outline}\n")
+  reader.expect_outline(number, "new {outline}")
+}
 
-  var link = Link { shelf, reader: Reader(expected) }, first_page = 1
+fn check_session(take setup: Setup, expected: Expected, steps: [Step]) {
+  shape_count = expected.shapes.size
+  var link = Link { shelf: setup.load(), reader: Reader(expected) }, first_page = 1
   link.connect(first_page)
   for step in steps {
+    count = link.reader.unanswered_count()
     match step {
       :answer(choice, answer) => {
-        count = link.reader.unanswered_count()
         if count > 0 { link.send(link.reader.answer(Int(choice) % count, answer)) }
       }
       :keep_all => link.keep_all()
       :turn_to(choice) => {
-        first_page = 1 + Int(choice) % pages.size
+        first_page = 1 + Int(choice) % setup.pages.size
         link.send(link.reader.read(first_page))
       }
       :reconnect(forgotten) => {
-        if forgotten is some(choice) {
-          link.reader.forget_shape(Int(choice) % expected.shapes.size)
+        if forgotten is some(choice) { link.reader.forget_shape(Int(choice) % shape_count) }
+        link.connect(first_page)
+      }
+      :list_shapes(from, to) => {
+        (one, other) = (Int(from) % shape_count, Int(to) % shape_count)
+        link.send(link.reader.list_shapes(min(one, other), max(one, other)))
+      }
+      :list_unanswered(choice) => {
+        if count > 0 { link.send(link.reader.list_unanswered(Int(choice) % count)) }
+      }
+      :list_wrongly(kind, fault) => link.send(link.reader.list_wrongly(kind.name, fault))
+      :restart(redrawn, piece_size) => {
+        if redrawn is some(choice) {
+          redraw(edit setup, edit link.reader, Int(choice) % shape_count)
         }
 
+        setup.piece_size = piece_size
+        link.shelf = setup.load()
         link.connect(first_page)
       }
     }
@@ -82,7 +117,14 @@ test "whatever a reader does, it's sent what the model says, and gets to the end
   steps: [Step],
 ) {
   pages = keys.map(page => page.map(key => key.text).join("") + "\n")
-  check_session(tiny_font.new(), model.in_tiny_font(pages), piece_size, steps)
+  setup = Setup {
+    joining_file: tiny_font.joining_file,
+    shapes_file: tiny_font.shapes_file,
+    pages,
+    piece_size,
+  }
+
+  check_session(setup, model.in_tiny_font(pages), steps)
 }
 
 test "a reader is sent what the model says, whatever the font" (
@@ -91,6 +133,12 @@ test "a reader is sent what the model says, whatever the font" (
   steps: [Step],
 ) {
   made_up = random_book.new(seed)
-  typeface = font.parse(joining.parse(made_up.joining_file()), made_up.shapes_file())
-  check_session(typeface, made_up.expected(), piece_size, steps)
+  setup = Setup {
+    joining_file: made_up.joining_file(),
+    shapes_file: made_up.shapes_file(),
+    pages: made_up.pages,
+    piece_size,
+  }
+
+  check_session(setup, made_up.expected(), steps)
 }
