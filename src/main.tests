@@ -13,6 +13,7 @@ const files: List<(Text, Text)> = [
   ("library/fonts/tiny/joining.txt", tiny_font.joining_file),
   ("library/fonts/tiny/shapes.txt", tiny_font.shapes_file),
   ("library/books/cover.png", "not a book"),
+  ("library/books/.draft.txt", "not a book"),
 ]
 
 // Readers keep these between connections, so a new release mustn't change how they're worked out.
@@ -122,6 +123,23 @@ test "a new edition makes held shapes stale, and a new revision makes held text 
   })
 }
 
+test "held shapes count for another book only if it's in the same font" with scenarios {
+  with_server(() => {
+    write_file("library/fonts/bold/joining.txt", tiny_font.joining_file)
+    write_file("library/fonts/bold/shapes.txt", tiny_font.shapes_file.replace("o19", "bold"))
+    write_file("library/books/loud.txt", "font: bold\nلا\n")
+    write_file("library/books/quiet.txt", "font: tiny\nلا\n")
+    start([])
+
+    quiet = send("a", "open quiet\nhave shape {edition} 19\nread 1\n")
+    expect pieces_in(quiet) == ["text 0", "text 1"]
+
+    loud = send("b", "open loud\nhave shape {edition} 19\nread 1\n")
+    expect loud.contains("\nerror stale\n") and loud.ends_with("\nbold\n")
+    expect pieces_in(loud) == ["text 0", "text 1", "shape 19"]
+  })
+}
+
 fn door_reader() -> Reader { Reader(model.in_tiny_font(["باب\n", "لَا\n", "تاب\n"])) }
 
 // Connects, and acknowledges each piece from `first_page` on, until the server goes quiet or away.
@@ -159,6 +177,7 @@ test "a reader continues after a crash or a lost connection" with scenarios {
 test "a refused command leaves the connection open" with scenarios {
   with_server(() => {
     expect send("a", "read 1\nretry text 0\n") == "error not-open\n".repeat(2)
+    expect send("a", "have shape {edition} 0\n") == "error not-open\n"
     expect send("a", "open window\n") == "error no-such-book\n"
     expect send("a", "open door\n").starts_with("opened ")
     expect send("a", "open door\n") == "error already-open\n"
