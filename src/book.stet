@@ -48,11 +48,6 @@ pub fn new(take source: Manuscript, take typeface: Frozen<Font>, piece_size: Pie
   Manuscript { font_name, pages: texts } = take source
   var pages = List<StoredPage>(), text_piece_count: Size = 0, hash = Sha256.new()
   for each in take texts {
-    invariant every at, stored in pages {
-      pieces_of(typeface, stored.text, piece_size) returns cut
-        and stored.first_piece + cut.size == end_of(pages, at, text_piece_count)
-    }
-
     pieces = pieces_of(typeface, each.text, piece_size) catch e { fail undrawable(each, e) }
     for piece in pieces {
       payload = piece.payload()

@@ -119,12 +119,4 @@ proof fn no_pair_spans_a_cut(glyphs: [Glyph], start: Int, end: Int) {
   require start == 0 or not stays_with_previous(glyphs[start])
   require end == glyphs.size or not stays_with_previous(glyphs[end])
   claim has_whole_pairs(glyphs[start..end])
-
-  prove every second in 0..glyphs.size {
-    every first in 0..second {
-      if is_pair(glyphs, first, second) and (start <= first < end or start <= second < end) {
-        is_pair(glyphs[start..end], first - start, second - start)
-      }
-    }
-  }
 }

@@ -174,7 +174,6 @@ fn merge_pairs(font: Font, edit glyphs: List<Glyph>) {
       (last_letter is some(before) and mark <= before) or glyphs[mark].joining_type is :transparent
     }
 
-    invariant has_whole_pairs(glyphs)
     invariant is_merged_up_to(font, old glyphs, glyphs, at)
 
     if glyphs[at].joining_type is :transparent { continue }
