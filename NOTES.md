@@ -8,6 +8,9 @@
 - **Does a reconnecting reader's list count as an acknowledgment?** We say yes. Otherwise a page
   could only become ready by sending held shapes again.
 - **May a reader choose the font?** We say no: each book names its own.
+- **Are the Quran's small waw and small yeh (U+06E5, U+06E6) vowel marks?** We follow Unicode, which
+  calls them letters, so a piece may begin with one. Giving them type T in the joining table keeps
+  them with the letter before.
 
 ## Rules that must always hold
 1. I'm told that a page is ready only when I've acknowledged its text, all of its shapes, and all
@@ -35,6 +38,8 @@
   are skipped over, U+200D joins, and U+200C and the rest don't.
 - A pair merges across vowel marks, but not across U+200C or U+200D. A letter merges at most once,
   and the earlier pair wins.
+- The joining table is believed. If it gives a newline, a joiner or a mark an unusual type, letters
+  join and merge by that type, despite the lines above. A mark still stays with its letter.
 - There's no fallback shape. A book that needs a form that its font lacks stops the server from
   starting. Only newlines and Unicode's default-ignorable characters need no shape.
 - The names of books and fonts have only ASCII letters, digits, `_` and `-`. Files in books/ that are

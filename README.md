@@ -94,23 +94,50 @@ merge; FIRST SHAPE; SECOND SHAPE; MERGED SHAPE
 A font may have 65,536 shapes, and a book 1,048,576 pieces of text. An outline or a page may have 64 KiB.
 
 ## What's proved, and what's tested
-These are proved of the code that decides what to send, for every call that returns:
-- A page is declared ready only when the reader holds its text, each shape in it, and their
-  components at every depth.
-- A piece becomes held only if it's acknowledged with the checksum that it was sent with, or listed
-  under the current edition or revision. A piece that's held or on its way is never sent.
-- A shape is sent only if the page draws it, or another of the page's shapes has it as a component.
-- Pages become ready in order. While any is left, the server never waits for a reader that has
-  answered every piece.
-- A letter is joined exactly where it and its neighbor, past any marks, have joining types that
-  meet. Unless it merges, it gets the font's shape for that form.
-- A page's pieces, put together, have just the characters and shapes of the uncut page. No piece but
-  a page's first begins with a vowel mark, or with the second letter of a merged pair.
+These are proved, for every font, book and command. The numbers are those of the rules in NOTES.md.
+- **Ready (1).** A page is declared ready only when the reader holds its text, each shape in it, and
+  their components at every depth. A piece has the text or the shape that its number stands for, and
+  no two pieces of a book share a number.
+- **Forms (2).** A letter is joined exactly where it and its neighbor, past any marks, have joining
+  types that meet. Unless it merges, it gets the font's shape for that form. Neighbors merge exactly
+  if the font has a shape for their two forms and the first hasn't merged already, and they get that
+  shape. Only newlines and default-ignorable characters go undrawn. A page's pieces, put together,
+  have just the characters and shapes of the uncut page.
+- **Cuts (3).** A merged pair and the marks inside it are in one piece. No piece but a page's first
+  begins with a joiner, a non-joiner or a combining mark of Unicode's Arabic blocks, including the
+  madda, the hamzas and the Quranic marks, whatever the joining table says.
+- **What's sent (4, 5).** A piece that's held or on its way is never sent. A shape is sent only if
+  the page being read draws it, or another of that page's shapes has it as a component.
+- **What's held (6).** A piece's checksum is the CRC-32 of its name and payload. It becomes held
+  exactly when it's acknowledged with that checksum while it's on its way, or is in an accepted
+  list. A list for an open book is accepted exactly if it has the current edition or revision, and
+  all of its pieces exist.
+- **Progress (7).** Pages become ready in order, each as soon as its pieces are held. No command but
+  `read` changes which pages are wanted. Each piece or `ready` that's due is handed to the
+  connection once. While any page is left, the server never waits for a line from a reader that has
+  answered every piece that it was sent.
+- **Commands.** A command is refused exactly when one of the protocol's errors applies, with that
+  error, and then changes nothing. Running a command and choosing the next message never panic, and
+  always end.
 
-The rest is only tested: reading the library's files, which pairs merge, the size of pieces, working
-out checksums and editions, parsing commands, and the bytes that are sent. The tests run generated
-sessions against a separately written reader, and simulate crashes and several readers at once. The
-scripts in test/ need Python 3. They check the sample's forms against Unicode's, and run the largest
-font, page and book through the built server.
+The proofs assume that memory doesn't run out, and don't cover a connection's limits on memory and
+time. They start from the parsed files and commands, and stop at the message that's encoded and
+handed to the connection. They take the joining table as it's given, and treat an edition or a
+revision as just a word.
 
-Indexes, such as that a shape's number is in its font, are checked at run time where they aren't proved.
+So these are only tested:
+- Reading the library's files, and giving each book its font.
+- Which sides each joining type reaches toward.
+- That an edition or a revision changes when the shapes or the text do.
+- The size of pieces, and the order of a page's shapes.
+- Parsing each line and running it on its connection's state, the replies' text, how a shape's
+  payload and each message are spelled, and the socket.
+
+The tests run generated sessions against a separately written reader, which accepts only what the
+page being read needs. The sessions use made-up fonts with every joining type, and have damaged
+pieces, stale lists, lists while pieces are on their way, reconnections and new editions. Other tests
+simulate crashes and several readers at once. The scripts in test/ need Python 3. They check the
+sample's forms against Unicode's, and run the largest font, page and book through the built server.
+
+Outside the code that's proved not to panic, indexes and sums are checked at run time where the
+compiler can't prove them safe.
