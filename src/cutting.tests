@@ -24,6 +24,26 @@ test "a mark that follows a joiner stays with its letter" {
   expect payloads("ب\u{200c}\u{64e}", 1) == ["5 - 21\nب\u{200c}\u{64e}"]
 }
 
+// The characters of each piece, when `text` is cut as finely as it can be. The tiny font is given a
+// shape for each of `more_chars`.
+fn smallest_pieces(text: Str, more_chars: Str, joining_file: Str = "") -> List<Text> {
+  rows = more_chars.char_list().map(char => "\nletter; {Int(char).hex(4)}; dot; dot; dot; dot")
+  typeface = font.parse(joining.parse(joining_file), tiny_font.shapes_file + rows.join(""))
+  pieces = cut(shaping.shape_page(typeface, text.char_list()), 1)
+  pieces.map(piece => piece.glyphs.map(glyph => "{glyph.char}").join(""))
+}
+
+test "a mark that's written over a tatweel stays with its letter" {
+  expect smallest_pieces("ه\u{64e}ـ\u{670}ذا", "هـ\u{670}ذ", "0640; TATWEEL; C; None")
+    == ["ه\u{64e}ـ\u{670}", "ذ", "ا"]
+}
+
+// This row is from Unicode's own table.
+test "a mark that follows the end of an isolate stays with its letter" {
+  row = "2069; POP DIRECTIONAL ISOLATE; U; No_Joining_Group"
+  expect smallest_pieces("ب\u{2069}\u{64e}ا", "", row) == ["ب\u{2069}\u{64e}", "ا"]
+}
+
 test "a mark stays with its letter even if the joining table is wrong about it" {
   wrong = font.parse(joining.parse("064E; FATHA; U; None"), tiny_font.shapes_file)
   expect cut(shaping.shape_page(wrong, ['ب', '\u{64e}']), 1).size == 1
