@@ -47,13 +47,27 @@ fn stays_with_previous(glyph: Glyph) -> Bool {
     or unicode.category(glyph.char) is :nonspacing_mark | :spacing_mark | :enclosing_mark
 }
 
-// No piece takes a vowel mark from its letter, even across a joiner or a non-joiner.
+// No piece takes a vowel mark, a joiner or a non-joiner from its letter.
 pub spec fn keeps_marks(pieces: [TextPiece]) -> Bool {
   every at in 1..pieces.size {
     pieces[at].glyphs.first() is some(glyph)
       and not is_vowel_mark(glyph.char)
       and glyph.char is not '\u{200c}' | '\u{200d}'
+      and has_each_marks_letter(pieces[at].glyphs)
   }
+}
+
+spec fn has_each_marks_letter(glyphs: [Glyph]) -> Bool {
+  every at, glyph in glyphs {
+    if is_vowel_mark(glyph.char) {
+      any before in 0..at { can_own_marks(glyphs[before].char) }
+    }
+  }
+}
+
+// A mark belongs to the nearest such character before it. A tatweel only stretches its letter.
+spec fn can_own_marks(char: Char) -> Bool {
+  not is_vowel_mark(char) and char != '\u{640}' and not unicode.is_default_ignorable(char)
 }
 
 pub spec fn joined(pieces: [TextPiece]) -> [Glyph] {
