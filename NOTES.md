@@ -32,7 +32,7 @@
 - A page's text is sent first, and then each shape after its components. The next page starts once
   this one is ready.
 - A piece may end inside a word. It's longer than `--piece-size` only if one letter or merged pair,
-  with its marks, is.
+  with its marks, is. Tatweels and invisible characters count as its marks, since one may follow them.
 - Letters don't join across lines or pages. Each line of a page is sent with one newline at its end.
 - A character that the joining table leaves out gets Unicode's default: marks and format characters
   are skipped over, U+200D joins, and U+200C and the rest don't.

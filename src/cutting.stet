@@ -1,7 +1,7 @@
 // Cuts a page's text into pieces. The page is shaped first, and each piece carries its own glyphs,
 // so a cut can't change a letter's form, even in the middle of a word.
 import unicode
-import ./joining { is_vowel_mark, zero_width_joiner, zero_width_non_joiner }
+import ./joining { is_vowel_mark }
 import ./shaping { Glyph, has_whole_pairs, is_pair }
 
 // A number of characters.
@@ -37,13 +37,15 @@ spec fn word_for(glyph: Glyph) -> Text {
 
 spec fn characters_of(glyphs: [Glyph]) -> [u8] { glyphs.flat_map(glyph => "{glyph.char}".bytes) }
 
-// A mark stays with its letter even if the joining table gives it the wrong type. So do the
-// joiners, since a mark may follow one.
+const tatweel: Char = '\u{640}'
+
+// A mark stays with its letter even if the joining table gives it the wrong type. So does a tatweel
+// or an invisible character, such as a joiner, since the letter's mark may follow it.
 fn stays_with_previous(glyph: Glyph) -> Bool {
   glyph.drawing is :second_of_pair
     or glyph.joining_type is :transparent
-    or glyph.char == zero_width_joiner
-    or glyph.char == zero_width_non_joiner
+    or glyph.char == tatweel
+    or unicode.is_default_ignorable(glyph.char)
     or unicode.category(glyph.char) is :nonspacing_mark | :spacing_mark | :enclosing_mark
 }
 

@@ -42,8 +42,8 @@ pub fn parse(file: Str) -> JoiningTable fails Invalid {
   JoiningTable { types }
 }
 
-pub const zero_width_non_joiner: Char = '\u{200c}'
-pub const zero_width_joiner: Char = '\u{200d}'
+const zero_width_non_joiner: Char = '\u{200c}'
+const zero_width_joiner: Char = '\u{200d}'
 
 // Every combining mark in Unicode's Arabic blocks. They're written out, so that the claims don't
 // rest on the joining table, or on the categories that the code looks up.
