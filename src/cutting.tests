@@ -44,6 +44,12 @@ test "a mark that follows the end of an isolate stays with its letter" {
   expect smallest_pieces("ب\u{2069}\u{64e}ا", "", row) == ["ب\u{2069}\u{64e}", "ا"]
 }
 
+test "a vowel that Unicode calls a letter stays with the letter that it's written on" {
+  // The small waw, the small yeh, and the presentation form of a shadda with a fatha.
+  vowel = each("\u{6e5}", "\u{6e6}", "\u{fc60}")
+  expect smallest_pieces("له{vowel} ", "ه{vowel}") == ["ل", "ه{vowel}", " "]
+}
+
 test "a mark stays with its letter even if the joining table is wrong about it" {
   wrong = font.parse(joining.parse("064E; FATHA; U; None"), tiny_font.shapes_file)
   expect cut(shaping.shape_page(wrong, ['ب', '\u{64e}']), 1).size == 1
