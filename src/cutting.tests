@@ -24,30 +24,55 @@ test "a mark that follows a joiner stays with its letter" {
   expect payloads("ب\u{200c}\u{64e}", 1) == ["5 - 21\nب\u{200c}\u{64e}"]
 }
 
-// The characters of each piece, when `text` is cut as finely as it can be. The tiny font is given a
-// shape for each of `more_chars`.
-fn smallest_pieces(text: Str, more_chars: Str, joining_file: Str = "") -> List<Text> {
-  rows = more_chars.char_list().map(char => "\nletter; {Int(char).hex(4)}; dot; dot; dot; dot")
-  typeface = font.parse(joining.parse(joining_file), tiny_font.shapes_file + rows.join(""))
+// The characters of each piece, when `text` is cut as finely as it can be. One shape draws them
+// all.
+fn smallest_pieces(text: Str, joining_file: Str = "") -> List<Text> {
+  rows = Set.of(text.char_list()).map(char => "\nletter; {Int(char).hex(4)}; dot; dot; dot; dot")
+  typeface = font.parse(joining.parse(joining_file), "shape; dot; ; o" + rows.join(""))
   pieces = cut(shaping.shape_page(typeface, text.char_list()), 1)
   pieces.map(piece => piece.glyphs.map(glyph => "{glyph.char}").join(""))
 }
 
 test "a mark that's written over a tatweel stays with its letter" {
-  expect smallest_pieces("ه\u{64e}ـ\u{670}ذا", "هـ\u{670}ذ", "0640; TATWEEL; C; None")
+  expect smallest_pieces("ه\u{64e}ـ\u{670}ذا", "0640; TATWEEL; C; None")
     == ["ه\u{64e}ـ\u{670}", "ذ", "ا"]
 }
 
 // This row is from Unicode's own table.
 test "a mark that follows the end of an isolate stays with its letter" {
   row = "2069; POP DIRECTIONAL ISOLATE; U; No_Joining_Group"
-  expect smallest_pieces("ب\u{2069}\u{64e}ا", "", row) == ["ب\u{2069}\u{64e}", "ا"]
+  expect smallest_pieces("ب\u{2069}\u{64e}ا", row) == ["ب\u{2069}\u{64e}", "ا"]
 }
 
 test "a vowel that Unicode calls a letter stays with the letter that it's written on" {
   // The small waw, the small yeh, and the presentation form of a shadda with a fatha.
   vowel = each("\u{6e5}", "\u{6e6}", "\u{fc60}")
-  expect smallest_pieces("له{vowel} ", "ه{vowel}") == ["ل", "ه{vowel}", " "]
+  expect smallest_pieces("له{vowel} ") == ["ل", "ه{vowel}", " "]
+}
+
+fn chars_with(property: Str) -> List<Char> {
+  ranges = unicode.property_ranges(property) else panic("Unicode has this property")
+  var chars = List<Char>()
+  for span in ranges.chunks(2) {
+    for code in span[0]..=span[1] {
+      chars.push(Char.of(u32(code)) else panic("it's a character"))
+    }
+  }
+
+  chars
+}
+
+test "every Arabic diacritic stays with its letter, however it's encoded" {
+  diacritics = Set.of(chars_with("Diacritic") + chars_with("Mark"))
+  arabic = chars_with("Script_Extensions=Arabic").filter(char => {
+    // A presentation form stands for its marks, over a space or a tatweel.
+    marks = unicode.nfkd("{char}").char_list().filter(part => part is not ' ' | 'ـ')
+    not marks.is_empty() and marks.all(mark => diacritics.has(mark))
+  })
+
+  expect ['\u{64e}', '\u{6e5}', '\u{fe77}'].all(char => arabic.has(char))
+  cut_off = arabic.filter(char => smallest_pieces("ب{char}").size > 1)
+  expect cut_off.map(char => Int(char).hex(4)) == []
 }
 
 test "a mark stays with its letter even if the joining table is wrong about it" {
