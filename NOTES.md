@@ -8,9 +8,6 @@
 - **Does a reconnecting reader's list count as an acknowledgment?** We say yes. Otherwise a page
   could only become ready by sending held shapes again.
 - **May a reader choose the font?** We say no: each book names its own.
-- **Are the Quran's small waw and small yeh (U+06E5, U+06E6) vowel marks?** We follow Unicode, which
-  calls them letters, so a piece may begin with one. Giving them type T in the joining table keeps
-  them with the letter before.
 
 ## Rules that must always hold
 1. I'm told that a page is ready only when I've acknowledged its text, all of its shapes, and all
@@ -33,6 +30,8 @@
   this one is ready.
 - A piece may end inside a word. It's longer than `--piece-size` only if one letter or merged pair,
   with its marks, is. Tatweels and invisible characters count as its marks, since one may follow them.
+- The Quran's small waw and yehs, and the presentation forms of vowel marks, stay with the letter
+  before them. Letters don't join across them, since Unicode calls them letters.
 - Letters don't join across lines or pages. Each line of a page is sent with one newline at its end.
 - A character that the joining table leaves out gets Unicode's default: marks and format characters
   are skipped over, U+200D joins, and U+200C and the rest don't.

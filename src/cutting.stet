@@ -46,7 +46,19 @@ fn stays_with_previous(glyph: Glyph) -> Bool {
     or glyph.joining_type is :transparent
     or glyph.char == tatweel
     or unicode.is_default_ignorable(glyph.char)
-    or unicode.category(glyph.char) is :nonspacing_mark | :spacing_mark | :enclosing_mark
+    or is_mark(glyph.char)
+}
+
+// Unicode calls some of Arabic's vowel marks letters, since they take up room on the line.
+fn is_mark(char: Char) -> Bool {
+  match char {
+    '\u{6e5}' | '\u{6e6}' | '\u{8c9}' => true  // the Quran's small waw and yehs
+
+    // The presentation forms of marks.
+    '\u{fc5e}'..='\u{fc63}' | '\u{fcf2}'..='\u{fcf4}' => true
+    '\u{fe70}'..='\u{fe72}' | '\u{fe74}' | '\u{fe76}'..='\u{fe7f}' => true
+    else => unicode.category(char) is :nonspacing_mark | :spacing_mark | :enclosing_mark
+  }
 }
 
 // No piece takes a vowel mark, a joiner or a non-joiner from its letter.
