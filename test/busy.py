@@ -20,7 +20,21 @@ def repeat_a_read(_):
     return ["read 1"] * 9000
 
 
-def check(busy_lines):
+def leaf_through_the_book(_):
+    return [f"read {number}" for number in range(1, PAGE_COUNT + 1)] * 3
+
+
+def reopen_a_held_book(reader):
+    lists = [
+        f"have {kind} {reader.versions[kind]} 0-{count - 1}"
+        for kind, count in reader.piece_counts.items()
+    ]
+    return lists + ["read 1"]
+
+
+def slowest_page(busy_lines):
+    """Returns the seconds that it took, while each of the other readers sent `busy_lines`."""
+    seconds = []
     with server(LIBRARY):
         reader, *busy = readers = [Reader() for _ in range(1 + BUSY_COUNT)]
         for each in readers:
@@ -33,16 +47,19 @@ def check(busy_lines):
         for number in range(1, 21):
             start = time.monotonic()
             [(text, _)] = reader.read(number, number)
-            seconds = time.monotonic() - start
+            seconds.append(time.monotonic() - start)
             assert text == PAGE
-            assert seconds < MAX_SECONDS, f"{busy_lines.__name__}: a page took {seconds:.1f} s"
+
+    return round(max(seconds), 2)
 
 
 def main():
     shutil.copytree(SAMPLE, LIBRARY)
     book = "font: naskh\n" + "---\n".join([PAGE] * PAGE_COUNT)
     (LIBRARY / "books/long.txt").write_text(book, "utf-8")
-    check(repeat_a_read)
+    loads = [repeat_a_read, leaf_through_the_book, reopen_a_held_book]
+    seconds = {load.__name__: slowest_page(load) for load in loads}
+    assert max(seconds.values()) < MAX_SECONDS, seconds
 
 
 main()

@@ -32,8 +32,9 @@ class Reader:
         self.socket.setsockopt(socket.IPPROTO_TCP, socket.TCP_NODELAY, 1)
         self.input = self.socket.makefile("rb")
         self.send(f"open {book}")
-        reply, _, _, revision, _, _, edition, _ = self.receive()
+        reply, _, _, revision, text_count, _, edition, shape_count = self.receive()
         assert reply == "opened"
+        self.piece_counts = {"text": int(text_count), "shape": int(shape_count)}
         for kind, version in [("text", revision), ("shape", edition)]:
             if self.versions.get(kind) != version:
                 self.versions[kind], self.held[kind] = version, {}
