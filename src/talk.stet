@@ -15,6 +15,9 @@ pub const options: listener.Options = listener.Options {
   files_per_connection: 0,
   memory_per_connection: 256 << 10,
   limits: tasks.Limits { cpu: :per_slice(10s), memory: 32 << 20 },
+
+  // Readers take turns. In the listener's queue, one could wait 100 ms for each that's busy.
+  queues_new_callers: false,
 }
 
 pub fn handle_connection(edit connection: listener.Connection, shelf: Library) {
