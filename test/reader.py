@@ -21,6 +21,10 @@ def server(library, *flags):
     assert process.returncode == 0, "the server didn't stop cleanly"
 
 
+class Full(Exception):
+    """The server has no room for another reader."""
+
+
 class Reader:
     def __init__(self):
         self.held = {"text": {}, "shape": {}}
@@ -32,7 +36,11 @@ class Reader:
         self.socket.setsockopt(socket.IPPROTO_TCP, socket.TCP_NODELAY, 1)
         self.input = self.socket.makefile("rb")
         self.send(f"open {book}")
-        reply, _, _, revision, text_count, _, edition, shape_count = self.receive()
+        words = self.receive()
+        if words == ["bye", "full"]:
+            raise Full
+
+        reply, _, _, revision, text_count, _, edition, shape_count = words
         assert reply == "opened"
         self.piece_counts = {"text": int(text_count), "shape": int(shape_count)}
         for kind, version in [("text", revision), ("shape", edition)]:

@@ -1,0 +1,57 @@
+#!/usr/bin/env python3
+"""Fills the built server with readers. It has to turn them away before its memory runs out."""
+import os
+import pathlib
+
+from reader import Full, Reader, server
+
+os.environ["STET_MEMORY"] = "256M"
+
+SMALL_FONT = ["shape; x; ; o", "letter; 78; x"]
+FULL_PAGE = "x" * 65_535 + "\n"
+
+
+def write_library(name, shapes, pages):
+    library = pathlib.Path(name)
+    files = {
+        "fonts/any/joining.txt": "",
+        "fonts/any/shapes.txt": "\n".join(shapes),
+        "books/any.txt": "font: any\n" + "---\n".join(pages),
+    }
+    for path, text in files.items():
+        (library / path).parent.mkdir(parents=True, exist_ok=True)
+        (library / path).write_text(text)
+
+    return library
+
+
+def fill(last_page):
+    """Returns the readers that got in. Each has turned to the last page, and answered nothing."""
+    readers = []
+    while True:
+        reader = Reader()
+        try:
+            reader.open("any")
+        except Full:
+            return readers
+
+        reader.send(f"read 1\nread {last_page}\nopen any")
+        while (reply := reader.receive()) != ["error", "already-open"]:
+            reader.input.read(int(reply[2]) + 1)
+
+        readers.append(reader)
+
+
+def check(name, min_readers, shapes=SMALL_FONT, pages=("x\n",), piece_size=256):
+    with server(write_library(name, shapes, pages), "--piece-size", str(piece_size)):
+        readers = fill(len(pages))
+        print(f"{name}: {len(readers)} readers")
+        assert len(readers) >= min_readers
+
+        # None was dropped to make room for the rest.
+        for reader in readers:
+            reader.send("open any")
+            assert reader.receive() == ["error", "already-open"]
+
+
+check("long-pages", 30, pages=[FULL_PAGE] * 2)
