@@ -8,6 +8,12 @@ from reader import Full, Reader, server
 os.environ["STET_MEMORY"] = "256M"
 
 SMALL_FONT = ["shape; x; ; o", "letter; 78; x"]
+
+# Its x needs every shape, and its y needs one.
+PARTS = [f"part{number}" for number in range(65_535)]
+LARGE_FONT = [f"shape; {part}; ; o" for part in PARTS]
+LARGE_FONT += [f"shape; x; {' '.join(PARTS)}; o", "letter; 78; x", "letter; 79; part0"]
+
 FULL_PAGE = "x" * 65_535 + "\n"
 
 
@@ -42,7 +48,7 @@ def fill(last_page):
         readers.append(reader)
 
 
-def check(name, min_readers, shapes=SMALL_FONT, pages=("x\n",), piece_size=256):
+def check(name, min_readers, pages, shapes=SMALL_FONT, piece_size=256):
     with server(write_library(name, shapes, pages), "--piece-size", str(piece_size)):
         readers = fill(len(pages))
         print(f"{name}: {len(readers)} readers")
@@ -54,4 +60,12 @@ def check(name, min_readers, shapes=SMALL_FONT, pages=("x\n",), piece_size=256):
             assert reader.receive() == ["error", "already-open"]
 
 
+# Each of these is as large as it can be in one way, and the last in all of them.
 check("long-pages", 30, pages=[FULL_PAGE] * 2)
+check("many-pieces", 10, pages=[FULL_PAGE] * 2, piece_size=1)
+check("long-book", 80, pages=["x" * 63 + "\n"] * 16_384, piece_size=1)
+check("many-shapes", 20, shapes=LARGE_FONT, pages=["x\n"] * 2)
+check("largest", 7, shapes=LARGE_FONT, pages=[FULL_PAGE] * 16, piece_size=1)
+
+# A large font leaves room for many readers, if their books use little of it.
+check("ordinary", 300, shapes=LARGE_FONT, pages=["y" * 2000 + "\n"] * 300)
