@@ -9,6 +9,11 @@ connections: one that reconnects lists what it holds, and continues from there.
 
 `--piece-size N` sets how many characters go in a piece of text, which is 256 by default.
 
+The server takes as many readers as fit in half of its memory, supposing that each turns to the
+library's largest page, and tells the rest `bye full`. For each GB, that's about 1,200 readers of
+ordinary pages, or 30 at the library's limits below. The environment variable `STET_MEMORY`, as in
+`STET_MEMORY=2G`, sets the memory, which is otherwise the container's or the machine's.
+
 ## A session
 The sample's first page is لَا, where lam and alef merge across a fatha. It needs 2 of the font's 162
 shapes. The reader's lines are marked with `>`.

@@ -6,6 +6,7 @@ import ./manuscript { Manuscript, PageText }
 import ./page { Page }
 import ./piece { Kind }
 import ./records { Invalid }
+import ./shapes { ShapeId }
 import ./shaping
 
 // A connection has a flag for each piece, so this limits its memory.
@@ -17,6 +18,7 @@ pub type Book {
   piece_size: PieceSize,
   pub readonly pages: List<StoredPage>,
   pub readonly text_piece_count: Size,
+  pub readonly used_shapes: List<ShapeId>,  // those that any page needs
 
   // This is a hash of the pieces of text, so it also changes if they're cut or shaped another way.
   pub readonly revision: Text,
@@ -47,11 +49,15 @@ pub fn new(take source: Manuscript, take typeface: Frozen<Font>, piece_size: Pie
 
   Manuscript { font_name, pages: texts } = take source
   var pages = List<StoredPage>(), text_piece_count: Size = 0, hash = Sha256.new()
+  var drawn = Set<ShapeId>()
   for each in take texts {
     pieces = pieces_of(typeface, each.text, piece_size) catch e { fail undrawable(each, e) }
     for piece in pieces {
       payload = piece.payload()
       hash.add("{payload.size}\n{payload}")
+      for glyph in piece.glyphs {
+        if glyph.shape() is some(id) { drawn.add(id) }
+      }
     }
 
     pages.push(StoredPage { text: each.text, first_piece: text_piece_count })
@@ -62,8 +68,10 @@ pub fn new(take source: Manuscript, take typeface: Frozen<Font>, piece_size: Pie
     }
   }
 
+  // allow(slow-guard): it passes once over the book's shapes, when the book is loaded.
+  used_shapes = typeface.shapes.with_components(drawn.keys())
   revision = font.version_of(hash)
-  Book { font_name, font: typeface, piece_size, pages, text_piece_count, revision }
+  Book { font_name, font: typeface, piece_size, pages, text_piece_count, used_shapes, revision }
 }
 
 fn pieces_of(typeface: Font, text: Str, piece_size: PieceSize) -> List<TextPiece> {

@@ -28,6 +28,10 @@ test "a page needs its text, its shapes and their components, and nothing else" 
   expect book_of("").page(1).needs.is_empty()
 }
 
+test "a book uses the shapes of all of its pages, and their components" {
+  expect book_of("ت\n---\nلا").used_shapes == [0, 1, 2, 9, 19]
+}
+
 // These checksums come from Python's zlib.crc32.
 test "a piece is checked together with its name" {
   second = book_of("باب\n---\nتلا").page(2)

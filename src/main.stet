@@ -21,7 +21,7 @@ fn main() {
   has_listened = listener.serve(
     address.host,
     address.port,
-    talk.options,
+    talk.options(shelf),
     port => Console.line("listening on {address.line_with_port(port)}"),
     connection => talk.handle_connection(edit connection, shelf),
     talk.send_goodbye,

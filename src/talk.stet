@@ -3,21 +3,24 @@ import net
 import tasks
 import server/listener
 import ./delivery { Delivery }
+import ./footprint
 import ./ledger
 import ./library { Library }
 import ./piece { Piece, is_listed }
 import ./protocol { Command, Refusal }
 
-// A connection to a large font's book holds a flag for each shape, and one shaped page. Turning
-// between the largest pages takes about 12 MB.
-pub const options: listener.Options = listener.Options {
-  shutdown_timeout: 4s,
-  files_per_connection: 0,
-  memory_per_connection: 256 << 10,
-  limits: tasks.Limits { cpu: :per_slice(10s), memory: 32 << 20 },
+pub fn options(shelf: Library) -> listener.Options {
+  listener.Options {
+    shutdown_timeout: 4s,
+    files_per_connection: 0,
+    memory_per_connection: footprint.of_connection(shelf),
 
-  // Readers take turns. In the listener's queue, one could wait 100 ms for each that's busy.
-  queues_new_callers: false,
+    // Turning between the largest pages takes about 12 MB.
+    limits: tasks.Limits { cpu: :per_slice(10s), memory: 32 << 20 },
+
+    // Readers take turns. In the listener's queue, one could wait 100 ms for each that's busy.
+    queues_new_callers: false,
+  }
 }
 
 pub fn handle_connection(edit connection: listener.Connection, shelf: Library) {

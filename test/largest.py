@@ -2,10 +2,14 @@
 """Runs the largest font, page and book through the built server, and many readers at once."""
 import concurrent.futures
 import contextlib
+import os
 import pathlib
 import time
 
 from reader import Reader, server
+
+# This makes room for 100 readers of the largest book. The test uses far less.
+os.environ["STET_MEMORY"] = "4G"
 
 MAX_SHAPES = MAX_PAGE_BYTES = MAX_OUTLINE_BYTES = 1 << 16
 MAX_TEXT_PIECES = 1 << 20

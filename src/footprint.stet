@@ -1,0 +1,40 @@
+// Estimates the most memory that one connection takes, in bytes, which decides how many fit. It
+// depends on the library, and runs from a few hundred KB to about 17 MB.
+import ./book { Book }
+import ./library { Library }
+import ./protocol
+
+const base_bytes = 256 << 10
+
+// These allow for two pages, since a reader's page is kept until the next has been shaped.
+// test/crowded.py checks that they're enough.
+const bytes_per_character = 48
+const bytes_per_text_piece = 112
+const bytes_per_shape = 64
+
+// A message is built, encoded and buffered.
+const copies_of_a_message = 3
+
+pub fn of_connection(shelf: Library) -> Int {
+  largest_book = shelf.books.map((_, each) => of_reading(each)).max() else 0
+  base_bytes + copies_of_a_message * protocol.catalog(shelf).size + largest_book
+}
+
+fn of_reading(opened: Book) -> Int {
+  all_shapes = opened.font.shapes.all
+  ledger = opened.text_piece_count + all_shapes.size
+  largest_shape = opened.used_shapes.map(id => all_shapes[id].payload().size).max() else 0
+  shapes = bytes_per_shape * opened.used_shapes.size + copies_of_a_message * largest_shape
+  ledger + shapes + of_largest_text(opened)
+}
+
+fn of_largest_text(opened: Book) -> Int {
+  var largest = 0
+  for at, page in opened.pages {
+    end = opened.pages.get(at + 1)?.first_piece else opened.text_piece_count
+    pieces = bytes_per_text_piece * (end - page.first_piece)
+    largest = max(largest, bytes_per_character * page.text.char_count() + pieces)
+  }
+
+  largest
+}
