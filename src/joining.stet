@@ -70,12 +70,13 @@ pub fn JoiningTable.type_of(self, char: Char) -> JoiningType {
   claim if @types.get(char) is some(listed) { result == listed }
 
   // Unless the table says otherwise, letters join across a vowel mark and to a joiner, but not
-  // across a non-joiner, a space or a line's end.
+  // across a non-joiner, a space, a line's end, a digit or punctuation. Nothing else joins.
   claim if not @types.has(char) {
     match char {
       '\u{200d}' => result is :join_causing
-      '\u{200c}' | ' ' | '\n' => result is :non_joining
-      else => if is_vowel_mark(char) { result is :transparent }
+      '\u{200c}' | '\n' | ' '..='~' | '\u{a0}' | '«' | '»' => result is :non_joining
+      '\u{60c}' | '\u{61b}' | '\u{61f}' | '\u{660}'..='\u{66d}' => result is :non_joining
+      else => result is :transparent or (result is :non_joining and not is_vowel_mark(char))
     }
   }
 
