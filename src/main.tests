@@ -226,6 +226,13 @@ test "a shutdown doesn't wait for an idle reader" with scenarios {
   })
 }
 
+test "a second server on the same port doesn't start" with scenarios {
+  with_server(() => {
+    outcome = run_command(arguments)
+    expect outcome.exit_code == 1 and outcome.stderr.contains("already in use")
+  })
+}
+
 test "a bad file stops the server from starting, and is named" with scenarios {
   (path, contents, problem) = each(
     ("books/bad.txt", "باب", "line 1: a book has to begin with `font: NAME`"),
