@@ -8,6 +8,18 @@
 - **Does a reconnecting reader's list count as an acknowledgment?** We say yes. Otherwise a page
   could only become ready by sending held shapes again.
 - **May a reader choose the font?** We say no: each book names its own.
+- **Should a joining table that looks wrong stop the server?** We believe it. So a letter that it
+  leaves out, such as ڤ, is drawn unjoined even if the font has its four forms, and a row that gives
+  the newline type T merges letters across lines. We could refuse such a table at the start.
+- **Do marks merge, or three letters?** We merge only pairs of letters. A `merge` row for a shadda
+  and a fatha, or for a merged pair and a third letter, is accepted and never used. We could apply
+  such rows, or refuse them.
+- **Should one reader's work be limited?** It isn't. Readers take turns, so 500 that ask for pages
+  without pause delay another's by about a second, and one that sends a line each minute keeps its
+  place in a full server. We could limit each address's pace, and drop idle readers when it's full.
+- **How slow may a reader's link be?** One that seems to take nothing for a minute is dropped, and
+  has to reconnect. With 64 KiB outlines, that happened at 1.5 KB/s, and not at 4 KB/s. We could
+  wait longer, or limit the bytes that are on their way, and not just the pieces.
 
 ## Rules that must always hold
 1. I'm told that a page is ready only when I've acknowledged its text, all of its shapes, and all
@@ -23,13 +35,14 @@
 - An edition is a hash of a font's shapes, in order, so changing one shape makes them all stale.
   Renaming a shape, or changing a comment, a letter, a merge or the joining table, doesn't.
 - A revision is a hash of a book's pieces of text, so a new `--piece-size` can make held text stale.
+  It doesn't cover the pages' numbers, which a new blank page changes, so only `ready` gives those.
 - Books in the same font share their shapes: a reader lists them when it opens the next book.
 - A list is believed, and only adds. A reader that loses a piece reconnects, and leaves it out.
 - A held shape's components are still sent if the reader lacks them.
 - A page's text is sent first, and then each shape after its components. The next page starts once
   this one is ready.
 - A piece may end inside a word. It's longer than `--piece-size` only if one letter or merged pair,
-  with its marks, is. Tatweels and invisible characters count as its marks, since one may follow them.
+  with its marks, is. Tatweels and invisible characters stay with the character before them too.
 - The Quran's small waw and yehs, and the presentation forms of vowel marks, stay with the letter
   before them. Letters don't join across them, since Unicode calls them letters.
 - Letters don't join across lines or pages. Each line of a page is sent with one newline at its end.

@@ -85,7 +85,8 @@ and its NUMBER counts from 0 within the book or the font. test/reader.py is a sm
 ## The library
 The folder is read once, at the start. If a file is wrong, the server says where, and doesn't start.
 
-- **books/NAME.txt** begins with the line `font: FONT`. A line of `---` ends a page.
+- **books/NAME.txt** begins with the line `font: FONT`. A line of `---` goes between two pages, so
+  one at the end of the file adds a blank page.
 - **fonts/FONT/joining.txt** is in the format of Unicode's ArabicShaping.txt.
 - **fonts/FONT/shapes.txt** has the rows below, and comment lines that begin with `#`. A row may only
   name shapes from the rows above it. An outline is any text without a semicolon.
@@ -104,13 +105,14 @@ These are proved, for every font, book and command. The numbers are those of the
   their components at every depth. A piece has the text or the shape that its number stands for, and
   no two pieces of a book share a number.
 - **Forms (2).** A letter is joined exactly where it and its neighbor, past any marks, have joining
-  types that meet. Unless it merges, it gets the font's shape for that form. Neighbors merge exactly
-  if the font has a shape for their two forms and the first hasn't merged already, and they get that
-  shape. Only newlines and default-ignorable characters go undrawn. A page's pieces, put together,
-  have just the characters and shapes of the uncut page.
-- **Cuts (3).** A merged pair and the marks inside it are in one piece. No piece but a page's first
-  begins with a joiner, a non-joiner or a combining mark of Unicode's Arabic blocks, including the
-  madda, the hamzas and the Quranic marks, whatever the joining table says.
+  types that meet. Unless it merges, it gets the font's shape for that form. Neighboring letters
+  merge exactly if the font has a shape for their two forms and the first hasn't merged already, and
+  they get that shape. Only newlines and default-ignorable characters go undrawn. A page's pieces,
+  put together, have just the characters and shapes of the uncut page.
+- **Cuts (3).** A merged pair and the marks inside it are in one piece. Each combining mark of
+  Unicode's Arabic blocks, including the madda, the hamzas and the Quranic marks, is in the same
+  piece as its letter, even across tatweels and invisible characters, and whatever the joining table
+  says. No piece but a page's first begins with a joiner or a non-joiner.
 - **What's sent (4, 5).** A piece that's held or on its way is never sent. A shape is sent only if
   the page being read draws it, or another of that page's shapes has it as a component.
 - **What's held (6).** A piece's checksum is the CRC-32 of its name and payload. It becomes held
@@ -132,17 +134,21 @@ revision as just a word.
 
 So these are only tested:
 - Reading the library's files, and giving each book its font.
-- Which sides each joining type reaches toward.
+- Which sides each joining type reaches toward, and whether letters join across a character that the
+  table leaves out, unless it's an Arabic mark, a joiner, a space, a digit or common punctuation.
+- That the small waw and yehs, and the presentation forms of marks, stay with their letter.
 - That an edition or a revision changes when the shapes or the text do.
 - The size of pieces, and the order of a page's shapes.
 - Parsing each line and running it on its connection's state, the replies' text, how a shape's
   payload and each message are spelled, and the socket.
+- That busy readers don't hold up the rest, and that the server is full before its memory is.
 
 The tests run generated sessions against a separately written reader, which accepts only what the
 page being read needs. The sessions use made-up fonts with every joining type, and have damaged
 pieces, stale lists, lists while pieces are on their way, reconnections and new editions. Other tests
 simulate crashes and several readers at once. The scripts in test/ need Python 3. They check the
 sample's forms against Unicode's, and run the largest font, page and book through the built server.
+They also fill it with readers, and time one reader beside 100 busy ones.
 
 Outside the code that's proved not to panic, indexes and sums are checked at run time where the
 compiler can't prove them safe.
