@@ -233,6 +233,12 @@ test "a second server on the same port doesn't start" with scenarios {
   })
 }
 
+fn expect_no_start(path: Str, problem: Str) {
+  outcome = run_command(arguments)
+  expect outcome.exit_code == 1
+  expect outcome.stderr.contains(path) and outcome.stderr.contains(problem)
+}
+
 test "a bad file stops the server from starting, and is named" with scenarios {
   (path, contents, problem) = each(
     ("books/bad.txt", "باب", "line 1: a book has to begin with `font: NAME`"),
@@ -244,8 +250,74 @@ test "a bad file stops the server from starting, and is named" with scenarios {
   )
   with_library(false, () => {
     write_file("library/{path}", contents)
-    outcome = run_command(arguments)
-    expect outcome.exit_code == 1
-    expect outcome.stderr.contains(path) and outcome.stderr.contains(problem)
+    expect_no_start(path, problem)
+  })
+}
+
+const sample_joining: Str = embed "../sample/fonts/naskh/joining.txt"
+const sample_shapes: Str = embed "../sample/fonts/naskh/shapes.txt"
+const sample_book: Str = embed "../sample/books/nile.txt"
+
+// Adds a sample book and its font to the library, with more rows at the ends of the font's files.
+fn write_sample(shapes: Str = "", joining: Str = "") {
+  write_file("library/books/nile.txt", sample_book)
+  write_file("library/fonts/naskh/shapes.txt", sample_shapes + shapes)
+  write_file("library/fonts/naskh/joining.txt", sample_joining + joining)
+}
+
+// Starts the server, and returns the words that it sends for a page in the sample's font.
+fn words_sent_for(page: Str) -> Text {
+  write_file("library/books/page.txt", "font: naskh\n{page}")
+  start([])
+  reply = send("a", "open page\nread 1\n")
+  lines = reply.lines()
+  var words = List<Str>()
+  for at, line in lines {
+    if line.starts_with("text ") { words.push(lines[at + 1]) }
+  }
+
+  words.join(" ")
+}
+
+const veh_rows = """
+  shape; veh.isol; ; o
+  shape; veh.fina; ; o
+  shape; veh.init; ; o
+  shape; veh.medi; ; o
+  letter; 06A4; veh.isol; veh.fina; veh.init; veh.medi
+  """
+
+test "a letter with joined shapes and no joining row stops the server, though no book has it"
+    with scenarios {
+  with_library(false, () => {
+    write_sample(shapes: veh_rows)
+    expect_no_start(
+      "naskh/shapes.txt",
+      "line 241: U+06A4 has a joined shape, so it needs a row in joining.txt",
+    )
+  })
+}
+
+test "a letter is joined as its row says" with scenarios {
+  (code, words) = each(("D", "133 14 164 64 84 30 -"), ("U", "133 14 162 63 84 30 -"))
+  with_library(false, () => {
+    write_sample(shapes: veh_rows, joining: "06A4; VEH; {code}; FEH")
+    expect words_sent_for("نوڤمبر") == words
+  })
+}
+
+test "the tatweel needs its joining row too" with scenarios {
+  with_library(false, () => {
+    write_sample()
+    without_tatweel = sample_joining.replace("0640; TATWEEL; C; No_Joining_Group\n", "")
+    write_file("library/fonts/naskh/joining.txt", without_tatweel)
+    expect_no_start("naskh/shapes.txt", "line 226: U+0640 has a joined shape")
+  })
+}
+
+test "a digit needs no joining row, nor does a letter with only an isolated shape" with scenarios {
+  with_library(false, () => {
+    write_sample(shapes: "shape; x; ; o\nletter; 0061; x\nletter; 0031; x; x; x; x")
+    expect words_sent_for("a1") == "162 162 -"
   })
 }
