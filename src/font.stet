@@ -1,6 +1,7 @@
 // A font: its joining table, its shapes, and which shape draws each letter and each merged pair.
 import codec
 import sha256 { Sha256 }
+import unicode
 import ./joining { Form, JoiningTable }
 import ./records { Invalid, Record }
 import ./shapes { Shape, ShapeId, Shapes }
@@ -20,6 +21,13 @@ pub type Font {
 }
   claim every _, id in @letters { id < @shapes.all.size }
   claim every _, id in @merges { id < @shapes.all.size }
+
+  // No letter that the font can draw joined is left to the default type, which never joins.
+  claim every (char, form), _ in @letters {
+    if unicode.is_letter(char) and form is :final | :initial | :medial {
+      @joining.has_row_for(char)
+    }
+  }
 
 // What has been read of a font's shapes.txt so far.
 type Draft {

@@ -1,6 +1,8 @@
 import ./tiny_font
 
-fn parse_shapes(file: Str) -> Font { parse(joining.parse(""), file) }
+fn parse_shapes(file: Str, joining_file: Str = "") -> Font {
+  parse(joining.parse(joining_file), file)
+}
 
 test "shapes are numbered in the order of their rows" {
   tiny = tiny_font.new()
@@ -44,6 +46,26 @@ test "a bad row is refused with its line" {
   )
   file = "shape; a; ; 1\nletter; 41; a\nmerge; a; a; a\n{row}\nshape; later; ; 1"
   expect parse_shapes(file) fails Invalid { line: 4, .. }
+}
+
+test "a joining row is needed exactly by a letter that has a joined shape" {
+  // The letters are of each of Unicode's five kinds, with the tatweel and the small waw.
+  letters = ["0041", "0061", "01C5", "0640", "06E5", "06A4", "1E922"]
+  others = ["0020", "0031", "060C", "064E", "0661", "200D", "2160", "E000"]
+  code_point = each(letters[..] + others[..])
+  (isolated, final, initial, medial) = (each("", "a"), each("", "a"), each("", "a"), each("", "a"))
+  file = "shape; a; ; 1\nletter; {code_point}; {isolated}; {final}; {initial}; {medial}"
+
+  if letters.has(code_point) and [final, initial, medial].has("a") {
+    expect parse_shapes(file, "0628; BEH; D; BEH") fails e
+      and "{e}".starts_with("line 2: U+{code_point} ")
+  } else {
+    expect parse_shapes(file) succeeds
+  }
+
+  for code in "DRLCUT".chars {
+    expect parse_shapes(file, "{code_point}; X; {code}; X") succeeds
+  }
 }
 
 test "a font may have as many shapes as the limit, and no more" {

@@ -65,6 +65,8 @@ pub spec fn is_vowel_mark(char: Char) -> Bool {
   }
 }
 
+pub fn JoiningTable.has_row_for(self, char: Char) -> Bool { @types.has(char) }
+
 // A character that the table leaves out gets Unicode's default.
 pub fn JoiningTable.type_of(self, char: Char) -> JoiningType {
   claim if @types.get(char) is some(listed) { result == listed }
