@@ -97,6 +97,12 @@ letter; CODE POINT; ISOLATED; FINAL; INITIAL; MEDIAL
 merge; FIRST SHAPE; SECOND SHAPE; MERGED SHAPE
 ```
 
+Some rows would misdraw a book, so they count as wrong too, in every font that a book names, and
+whether or not a book has their characters:
+- **A `letter` row** may give a final, initial or medial shape to a letter only if that letter has a
+  row in joining.txt. A letter is what Unicode calls one, which includes the tatweel. A letter with
+  only an isolated shape needs no row, nor does a mark, a digit or punctuation.
+
 A font may have 65,536 shapes, and a book 1,048,576 pieces of text. An outline or a page may have 64 KiB.
 
 ## What's proved, and what's tested

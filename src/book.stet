@@ -79,10 +79,9 @@ fn pieces_of(typeface: Font, text: Str, piece_size: PieceSize) -> List<TextPiece
 }
 
 fn undrawable(source: PageText, missing: shaping.NoShape) -> Invalid {
-  code_point = Int(missing.char).hex(4).upper_ascii()
   Invalid {
     line: source.first_line + source.text.char_list()[..missing.at].count(char => char == '\n'),
-    problem: "the font has no {missing.form.name} shape for U+{code_point}",
+    problem: "the font has no {missing.form.name} shape for {records.name_of(missing.char)}",
   }
 }
 

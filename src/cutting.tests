@@ -27,7 +27,7 @@ test "a mark that follows a joiner stays with its letter" {
 // The characters of each piece, when `text` is cut as finely as it can be. One shape draws them
 // all.
 fn smallest_pieces(text: Str, joining_file: Str = "") -> List<Text> {
-  rows = Set.of(text.char_list()).map(char => "\nletter; {Int(char).hex(4)}; dot; dot; dot; dot")
+  rows = Set.of(text.char_list()).map(char => "\nletter; {Int(char).hex(4)}; dot")
   typeface = font.parse(joining.parse(joining_file), "shape; dot; ; o" + rows.join(""))
   pieces = cut(shaping.shape_page(typeface, text.char_list()), 1)
   pieces.map(piece => piece.glyphs.map(glyph => "{glyph.char}").join(""))
@@ -76,17 +76,19 @@ test "every Arabic diacritic stays with its letter, however it's encoded" {
 }
 
 test "a mark stays with its letter even if the joining table is wrong about it" {
-  wrong = font.parse(joining.parse("064E; FATHA; U; None"), tiny_font.shapes_file)
+  joining_table = joining.parse("{tiny_font.joining_file}\n064E; FATHA; U; None")
+  wrong = font.parse(joining_table, tiny_font.shapes_file)
   expect cut(shaping.shape_page(wrong, ['ب', '\u{64e}']), 1).size == 1
 }
 
 test "a madda, a hamza or a Quranic mark stays with its letter, whatever its joining type" {
   mark: Char = each('\u{653}', '\u{654}', '\u{655}', '\u{615}', '\u{6d6}', '\u{6ed}', '\u{8f0}')
   code_point = Int(mark).hex(4)
-  joining_table = joining.parse(each("", "{code_point}; MARK; U; None"))
+  (row, beh, alef) = each(("", 7, 14), ("{code_point}; MARK; U; None", 5, 13))
+  joining_table = joining.parse("{tiny_font.joining_file}\n{row}")
   marked = font.parse(joining_table, "{tiny_font.shapes_file}\nletter; {code_point}; dot")
   pieces = cut(shaping.shape_page(marked, ['ب', mark, 'ا']), 1)
-  expect pieces.map(piece => piece.payload()) == ["5 0\nب{mark}", "13\nا"]
+  expect pieces.map(piece => piece.payload()) == ["{beh} 0\nب{mark}", "{alef}\nا"]
 }
 
 table Key | char: Char {

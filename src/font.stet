@@ -10,10 +10,12 @@ import ./shapes { Shape, ShapeId, Shapes }
 pub const max_shapes = 65_536
 pub const max_outline_bytes = 64 << 10
 
+pub type Letters = Map<(Char, Form), ShapeId>
+
 pub type Font {
   pub readonly joining: JoiningTable,
   pub readonly shapes: Shapes,
-  pub readonly letters: Map<(Char, Form), ShapeId>,
+  pub readonly letters: Letters,
   pub readonly merges: Map<(ShapeId, ShapeId), ShapeId>,
 
   // This is a hash of the shapes, so nobody can change one and forget to change the edition.
@@ -21,27 +23,32 @@ pub type Font {
 }
   claim every _, id in @letters { id < @shapes.all.size }
   claim every _, id in @merges { id < @shapes.all.size }
+  claim has_rows_for_joined_letters(@joining, @letters)
 
-  // No letter that the font can draw joined is left to the default type, which never joins.
-  claim every (char, form), _ in @letters {
+// No letter that the font can draw joined is left to the default type, which never joins.
+spec fn has_rows_for_joined_letters(joining_table: JoiningTable, letters: Letters) -> Bool {
+  every (char, form), _ in letters {
     if unicode.is_letter(char) and form is :final | :initial | :medial {
-      @joining.has_row_for(char)
+      joining_table.has_row_for(char)
     }
   }
+}
 
 // What has been read of a font's shapes.txt so far.
 type Draft {
+  joining: JoiningTable,
   shapes: Shapes = Shapes.new(),
   ids: Map<Text, ShapeId> = Map(),
-  letters: Map<(Char, Form), ShapeId> = Map(),
+  letters: Letters = Map(),
   merges: Map<(ShapeId, ShapeId), ShapeId> = Map(),
 }
   claim every _, id in @ids { id < @shapes.all.size }
   claim every _, id in @letters { id < @shapes.all.size }
   claim every _, id in @merges { id < @shapes.all.size }
+  claim has_rows_for_joined_letters(@joining, @letters)
 
 pub fn parse(take joining_table: JoiningTable, file: Str) -> Font fails Invalid {
-  var draft = Draft {}
+  var draft = Draft { joining: joining_table }
   for record in records.parse(file) {
     match record.fields[..] {
       ["shape", name, components, outline] => draft.add_shape(record, name, components, outline)
@@ -51,8 +58,8 @@ pub fn parse(take joining_table: JoiningTable, file: Str) -> Font fails Invalid 
     }
   }
 
-  Draft { shapes: all, letters, merges, .. } = take draft
-  Font { edition: edition_of(all), joining: joining_table, shapes: all, letters, merges }
+  Draft { joining: types, shapes: all, letters, merges, .. } = take draft
+  Font { edition: edition_of(all), joining: types, shapes: all, letters, merges }
 }
 
 fn Draft.id_of(self, record: Record, name: Str) -> ShapeId fails Invalid {
@@ -86,7 +93,14 @@ fn Draft.add_letter(edit self, record: Record, code_point: Str, names: [Str]) {
 
   for at, name in names {
     form = Form.all.get(at) else fail record.invalid("a letter has at most four forms")
-    if not name.is_empty() { @letters[(char, form)] = @id_of(record, name) }
+    if name.is_empty() { continue }
+    if form is not :isolated and unicode.is_letter(char) and not @joining.has_row_for(char) {
+      fail record.invalid(
+        "{records.name_of(char)} has a joined shape, so it needs a row in joining.txt"
+      )
+    }
+
+    @letters[(char, form)] = @id_of(record, name)
   }
 }
 

@@ -45,7 +45,7 @@ test "a bad row is refused with its line" {
     "merge; a; b; a",
   )
   file = "shape; a; ; 1\nletter; 41; a\nmerge; a; a; a\n{row}\nshape; later; ; 1"
-  expect parse_shapes(file) fails Invalid { line: 4, .. }
+  expect parse_shapes(file, "41; A; D; A\n42; B; D; B") fails Invalid { line: 4, .. }
 }
 
 test "a joining row is needed exactly by a letter that has a joined shape" {

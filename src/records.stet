@@ -29,3 +29,6 @@ pub fn Record.char(self, field: Str) -> Char fails Invalid {
 }
 
 fn char_of_hex(hex: Str) -> Char? { Char.of(try u32.of(try hex.parse_digits(16))) }
+
+// Names a character in a message, as in U+0628.
+pub fn name_of(char: Char) -> LogLine { "U+{Int(char).hex(4).upper_ascii()}" }
