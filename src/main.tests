@@ -321,3 +321,37 @@ test "a digit needs no joining row, nor does a letter with only an isolated shap
     expect words_sent_for("a1") == "162 162 -"
   })
 }
+
+test "a wrong type for a line's end, a space, a joiner or a mark stops the server" with scenarios {
+  (code_point, wrong, right) = each(
+    ("000A", "T", "U"),
+    ("0020", "T", "U"),
+    ("200C", "T", "U"),
+    ("200D", "T", "C"),
+    ("064E", "U", "T"),
+  )
+  with_library(false, () => {
+    write_sample(joining: "{code_point}; N; {wrong}; G")
+    expect_no_start("naskh/joining.txt", "line 39: U+{code_point} has to have the type {right}")
+  })
+}
+
+// The last three rows are from Unicode's own table.
+test "rows with the right types leave the edition and the revision as they were" with scenarios {
+  rows = """
+    000A; N; U; G
+    0020; N; U; G
+    200C; N; U; G
+    200D; N; C; G
+    064E; N; T; G
+    0600; N; U; G
+    06DD; N; U; G
+    2069; N; U; G
+    """
+  with_library(false, () => {
+    write_sample(joining: rows)
+    start(["--listen", "127.0.0.1:8090", "--library", "library"])
+    expect send("a", "open nile\n")
+      == "opened 4 text fcd823ef9d4e2cd3 4 shape 183b2b3c1ee0170a 162\n"
+  })
+}
