@@ -67,18 +67,29 @@ pub spec fn is_vowel_mark(char: Char) -> Bool {
 
 pub fn JoiningTable.has_row_for(self, char: Char) -> Bool { @types.has(char) }
 
+// Letters never join or merge across these: a line's end, a space and a non-joiner.
+pub spec fn is_gap(char: Char) -> Bool { char is '\n' | ' ' | '\u{200c}' }
+
+spec fn is_safe_type(char: Char, joining_type: JoiningType) -> Bool {
+  if is_gap(char) { return joining_type is :non_joining }
+  if is_vowel_mark(char) { return joining_type is :transparent }
+  char != '\u{200d}' or joining_type is :join_causing
+}
+
 // A character that the table leaves out gets Unicode's default.
 pub fn JoiningTable.type_of(self, char: Char) -> JoiningType {
   claim if @types.get(char) is some(listed) { result == listed }
 
-  // Unless the table says otherwise, letters join across a vowel mark and to a joiner, but not
-  // across a non-joiner, a space, a line's end, a digit or punctuation. Nothing else joins.
-  claim if not @types.has(char) {
+  // With any table, letters join across a vowel mark and to a joiner, but not across a gap.
+  claim is_safe_type(char, result)
+
+  // Unless the table says otherwise, they don't join across a digit or punctuation either, and
+  // nothing else joins.
+  claim if not @types.has(char) and char != '\u{200d}' {
     match char {
-      '\u{200d}' => result is :join_causing
-      '\u{200c}' | '\n' | ' '..='~' | '\u{a0}' | '«' | '»' => result is :non_joining
+      '!'..='~' | '\u{a0}' | '«' | '»' => result is :non_joining
       '\u{60c}' | '\u{61b}' | '\u{61f}' | '\u{660}'..='\u{66d}' => result is :non_joining
-      else => result is :transparent or (result is :non_joining and not is_vowel_mark(char))
+      else => result is :transparent | :non_joining
     }
   }
 
@@ -92,7 +103,7 @@ pub fn JoiningTable.type_of(self, char: Char) -> JoiningType {
 }
 
 // Two characters are joined if they reach toward each other, with only marks between them.
-spec fn are_joined(types: [JoiningType], first: Int, second: Int) -> Bool {
+pub spec fn are_joined(types: [JoiningType], first: Int, second: Int) -> Bool {
   0 <= first < second < types.size
     and types[first].joins_next
     and types[second].joins_previous

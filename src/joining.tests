@@ -37,3 +37,46 @@ test "a bad row is refused with its line" {
   row = each("0629; TEH MARBUTA; R", "0629; X; Q; X", "D800; X; R; X", "0628; BEH; R; BEH")
   expect parse("0628; BEH; D; BEH\n\n{row}") fails Invalid { line: 3, .. }
 }
+
+// The first and last code points of the Arabic blocks, from Unicode's Blocks.txt.
+const arabic_blocks: List<(Int, Int)> = [
+  (0x600, 0x6ff),
+  (0x750, 0x77f),
+  (0x870, 0x89f),
+  (0x8a0, 0x8ff),
+  (0xfb50, 0xfdff),
+  (0xfe70, 0xfeff),
+  (0x10ec0, 0x10eff),
+  (0x1ee00, 0x1eeff),
+]
+
+fn accepted_types(code_point: Int) -> Text {
+  var accepted = ""
+  for code in "DRLCUT".chars {
+    _ = parse("{code_point.hex(4)}; NAME; {code}; GROUP") catch _ { continue }
+    accepted.push_char(code)
+  }
+
+  accepted
+}
+
+test "a mark of the Arabic blocks has to be transparent, and the rest of them may have any type" {
+  (first, last) = each(arabic_blocks)
+  for code_point in first..=last {
+    char = Char.of(u32(code_point)) else panic("it's a character")
+    is_mark = unicode.category(char) is :nonspacing_mark | :spacing_mark | :enclosing_mark
+    expect accepted_types(code_point) == if is_mark { "T" } else { "DRLCUT" }
+  }
+}
+
+test accepted_types {
+  0x000a => "U"
+  0x0020 => "U"
+  0x200c => "U"
+  0x200d => "C"
+  0x000d => "DRLCUT"
+  0x00a0 => "DRLCUT"
+  0x0301 => "DRLCUT"  // a Latin mark
+  0x0730 => "DRLCUT"  // a Syriac mark
+  0x2069 => "DRLCUT"
+}

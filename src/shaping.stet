@@ -1,7 +1,9 @@
 // Chooses the shape that draws each character of a page.
+part shaping_marks
+
 import unicode
 import ./font { Font }
-import ./joining { Form, JoiningType }
+import ./joining { Form, JoiningType, are_joined }
 import ./shapes { ShapeId }
 
 pub type Drawing =
@@ -60,6 +62,15 @@ spec fn follows_merge(first: Glyph, second: Glyph, merged: ShapeId?) -> Bool {
   }
 }
 
+spec fn nothing_crosses(glyphs: [Glyph], types: [JoiningType], gap: Int) -> Bool {
+  every first in 0..=gap {
+    every second in gap..glyphs.size {
+      not are_joined(types, first, second)
+        and not (first < gap < second and is_pair(glyphs, first, second))
+    }
+  }
+}
+
 pub spec fn are_in_font(font: Font, glyphs: [Glyph]) -> Bool {
   every glyph in glyphs {
     if glyph.shape() is some(id) { id < font.shapes.all.size }
@@ -104,6 +115,13 @@ pub fn shape_page(font: Font, chars: [Char]) -> List<Glyph> fails NoShape {
           follows_merge(result[first], result[second], merged)
         }
       }
+    }
+  }
+
+  // Letters never join or merge across a line's end, a space or a non-joiner.
+  claim if succeeds {
+    every gap, char in chars {
+      if joining.is_gap(char) { nothing_crosses(result, types_of(font, chars), gap) }
     }
   }
 
