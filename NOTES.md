@@ -8,9 +8,6 @@
 - **Does a reconnecting reader's list count as an acknowledgment?** We say yes. Otherwise a page
   could only become ready by sending held shapes again.
 - **May a reader choose the font?** We say no: each book names its own.
-- **Should a joining table that looks wrong stop the server?** We believe it. So a letter that it
-  leaves out, such as ڤ, is drawn unjoined even if the font has its four forms, and a row that gives
-  the newline type T merges letters across lines. We could refuse such a table at the start.
 - **Do marks merge, or three letters?** We merge only pairs of letters. A `merge` row for a shadda
   and a fatha, or for a merged pair and a third letter, is accepted and never used. We could apply
   such rows, or refuse them.
@@ -50,8 +47,7 @@
   are skipped over, U+200D joins, and U+200C and the rest don't.
 - A pair merges across vowel marks, but not across U+200C or U+200D. A letter merges at most once,
   and the earlier pair wins.
-- The joining table is believed. If it gives a newline, a joiner or a mark an unusual type, letters
-  join and merge by that type, despite the lines above. A mark still stays with its letter.
+- A mark from outside the Arabic blocks stays with its letter, whatever the joining table says.
 - There's no fallback shape. A book that needs a form that its font lacks stops the server from
   starting. Only newlines and Unicode's default-ignorable characters need no shape.
 - The names of books and fonts have only ASCII letters, digits, `_` and `-`. Files in books/ that are

@@ -102,6 +102,9 @@ whether or not a book has their characters:
 - **A `letter` row** may give a final, initial or medial shape to a letter only if that letter has a
   row in joining.txt. A letter is what Unicode calls one, which includes the tatweel. A letter with
   only an isolated shape needs no row, nor does a mark, a digit or punctuation.
+- **A row of joining.txt** has to give the newline, the space and U+200C the type U, U+200D the type
+  C, and each combining mark of Unicode's Arabic blocks the type T. Any other row is believed, so
+  Unicode's own table is accepted.
 
 A font may have 65,536 shapes, and a book 1,048,576 pieces of text. An outline or a page may have 64 KiB.
 

@@ -75,20 +75,16 @@ test "every Arabic diacritic stays with its letter, however it's encoded" {
   expect cut_off.map(char => Int(char).hex(4)) == []
 }
 
-test "a mark stays with its letter even if the joining table is wrong about it" {
-  joining_table = joining.parse("{tiny_font.joining_file}\n064E; FATHA; U; None")
-  wrong = font.parse(joining_table, tiny_font.shapes_file)
-  expect cut(shaping.shape_page(wrong, ['ب', '\u{64e}']), 1).size == 1
+test "a vowel, a madda, a hamza or a Quranic mark stays with its letter, whatever its joining type" {
+  mark = each("\u{64e}\u{653}\u{654}\u{655}\u{615}\u{6d6}\u{6ed}\u{8f0}".char_list())
+  var glyphs = shaping.shape_page(tiny_font.new(), ['ب', 'ا'])
+  joining_type = each(joining.JoiningType.all)
+  glyphs.insert(1, Glyph { char: mark, joining_type, drawing: :alone(0) })
+  expect cut(glyphs, 1).map(piece => piece.payload()) == ["7 0\nب{mark}", "14\nا"]
 }
 
-test "a madda, a hamza or a Quranic mark stays with its letter, whatever its joining type" {
-  mark: Char = each('\u{653}', '\u{654}', '\u{655}', '\u{615}', '\u{6d6}', '\u{6ed}', '\u{8f0}')
-  code_point = Int(mark).hex(4)
-  (row, beh, alef) = each(("", 7, 14), ("{code_point}; MARK; U; None", 5, 13))
-  joining_table = joining.parse("{tiny_font.joining_file}\n{row}")
-  marked = font.parse(joining_table, "{tiny_font.shapes_file}\nletter; {code_point}; dot")
-  pieces = cut(shaping.shape_page(marked, ['ب', mark, 'ا']), 1)
-  expect pieces.map(piece => piece.payload()) == ["{beh} 0\nب{mark}", "{alef}\nا"]
+test "another script's mark stays with its letter even if the joining table is wrong about it" {
+  expect smallest_pieces("e\u{301}s", "0301; ACUTE; U; None") == ["e\u{301}", "s"]
 }
 
 table Key | char: Char {

@@ -63,7 +63,14 @@ test "a joining row is needed exactly by a letter that has a joined shape" {
     expect parse_shapes(file) succeeds
   }
 
-  for code in "DRLCUT".chars {
+  codes = match code_point {
+    "0020" => "U"
+    "064E" => "T"
+    "200D" => "C"
+    else => "DRLCUT"
+  }
+
+  for code in codes.chars {
     expect parse_shapes(file, "{code_point}; X; {code}; X") succeeds
   }
 }

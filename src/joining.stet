@@ -22,6 +22,7 @@ table form_of(is_joined_to_previous: Bool, is_joined_to_next: Bool) -> Form {
 }
 
 pub type JoiningTable { types: Map<Char, JoiningType> }
+  claim every char, listed in @types { is_safe_type(char, listed) }
 
 // Reads a table in the format of Unicode's ArabicShaping.txt.
 pub fn parse(file: Str) -> JoiningTable fails Invalid {
@@ -35,8 +36,14 @@ pub fn parse(file: Str) -> JoiningTable fails Invalid {
       fail record.invalid("the character {code_point} is listed twice")
     }
 
-    types[char] = JoiningType.all.first_where(each => each.code == code)
+    listed = JoiningType.all.first_where(each => each.code == code)
       else fail record.invalid("the type has to be D, R, L, C, U or T")
+
+    if required_type(char) is some(required) and listed != required {
+      fail record.invalid("{records.name_of(char)} has to have the type {required.code}")
+    }
+
+    types[char] = listed
   }
 
   JoiningTable { types }
@@ -44,6 +51,28 @@ pub fn parse(file: Str) -> JoiningTable fails Invalid {
 
 const zero_width_non_joiner: Char = '\u{200c}'
 const zero_width_joiner: Char = '\u{200d}'
+
+// Any other type for one of these characters would misdraw the letters around it.
+fn required_type(char: Char) -> JoiningType? {
+  claim every each: JoiningType {
+    is_safe_type(char, each) == (result is none or result == each)
+  }
+
+  if char is '\n' | ' ' or char == zero_width_non_joiner { return :non_joining }
+  if char == zero_width_joiner { return :join_causing }
+  is_mark = unicode.category(char) is :nonspacing_mark | :spacing_mark | :enclosing_mark
+  if is_mark and is_in_arabic_block(char) { :transparent } else { none }
+}
+
+fn is_in_arabic_block(char: Char) -> Bool {
+  match char {
+    '\u{600}'..='\u{6ff}' | '\u{750}'..='\u{77f}' => true      // Arabic, and its supplement
+    '\u{870}'..='\u{8ff}' | '\u{10ec0}'..='\u{10eff}' => true  // the three extended blocks
+    '\u{fb50}'..='\u{fdff}' | '\u{fe70}'..='\u{feff}' => true  // presentation forms
+    '\u{1ee00}'..='\u{1eeff}' => true                          // mathematical symbols
+    else => false
+  }
+}
 
 // Every combining mark in Unicode's Arabic blocks. They're written out, so that the claims don't
 // rest on the joining table, or on the categories that the code looks up.
