@@ -355,3 +355,34 @@ test "rows with the right types leave the edition and the revision as they were"
       == "opened 4 text fcd823ef9d4e2cd3 4 shape 183b2b3c1ee0170a 162\n"
   })
 }
+
+test "a merge of two marks stops the server" with scenarios {
+  with_library(false, () => {
+    write_sample(shapes: "shape; x; ; o\nmerge; shadda; fatha; x")
+    expect_no_start("naskh/shapes.txt", "line 238: the shape shadda can't merge")
+  })
+}
+
+const two_lams_rows = """
+  shape; ll; ; o
+  shape; llh; ; o
+  merge; lam-body.init; lam-body.medi; ll
+  """
+
+test "a merge of a pair and a third letter stops the server, and the pair's own doesn't"
+    with scenarios {
+  with_library(false, () => {
+    write_sample(shapes: "{two_lams_rows}\nmerge; ll; heh-body.fina; llh")
+    expect_no_start("naskh/shapes.txt", "line 240: the shape ll can't merge")
+
+    write_sample(shapes: two_lams_rows)
+    expect words_sent_for("الله") == "11 162 + 22 -"
+  })
+}
+
+test "a merge may come before its letter row, and be of punctuation" with scenarios {
+  with_library(false, () => {
+    write_sample(shapes: "shape; x; ; o\nshape; xx; ; o\nmerge; x; x; xx\nletter; 0021; x")
+    expect words_sent_for("!!") == "163 + -"
+  })
+}
