@@ -24,6 +24,9 @@ pub type Font {
   claim every _, id in @letters { id < @shapes.all.size }
   claim every _, id in @merges { id < @shapes.all.size }
   claim has_rows_for_joined_letters(@joining, @letters)
+  claim every (first, second), _ in @merges {
+    can_merge(@joining, @letters, first) and can_merge(@joining, @letters, second)
+  }
 
 // No letter that the font can draw joined is left to the default type, which never joins.
 spec fn has_rows_for_joined_letters(joining_table: JoiningTable, letters: Letters) -> Bool {
@@ -31,6 +34,13 @@ spec fn has_rows_for_joined_letters(joining_table: JoiningTable, letters: Letter
     if unicode.is_letter(char) and form is :final | :initial | :medial {
       joining_table.has_row_for(char)
     }
+  }
+}
+
+// Only a character that joining doesn't skip over is ever half of a pair.
+spec fn can_merge(joining_table: JoiningTable, letters: Letters, shape: ShapeId) -> Bool {
+  any (char, _), id in letters {
+    id == shape and joining_table.type_of(char) is not :transparent
   }
 }
 

@@ -75,6 +75,42 @@ test "a joining row is needed exactly by a letter that has a joined shape" {
   }
 }
 
+table Owner          | code_point: Str | is_skipped: Bool {
+  beh                | "0628"          | false
+  comma              | "060C"          | false
+  joiner             | "200D"          | false
+  number_sign        | "0600"          | false  // by its row
+  fatha              | "064E"          | true
+  right_to_left_mark | "200F"          | true
+  latin_a            | "0041"          | true  // by its row
+}
+
+test "a merge is accepted exactly if both shapes are given to characters that aren't skipped" (
+  rows: [(Owner, Form, Bool)],
+  is_merge_first: Bool,
+) {
+  var letter_rows = "", owners = Set<Owner>(), unusable: List<Text> = ["a", "b"]
+  for (owner, form, is_a) in rows {
+    if not owners.add(owner) { continue }
+    shape = if is_a { "a" } else { "b" }
+    letter_rows.add("letter; {owner.code_point};{";".repeat(Int(form))} {shape}\n")
+    if not owner.is_skipped { unusable.retain(name => name != shape) }
+  }
+
+  // It doesn't help a shape to be a component of a letter's.
+  start = "shape; a; ; 1\nshape; b; ; 2\nshape; ab; a b; 3\nletter; 42; ab\n"
+  merge_row = "merge; a; b; ab\n"
+  file = start + if is_merge_first { merge_row + letter_rows } else { letter_rows + merge_row }
+  joining_file = "0628; BEH; D; BEH\n0600; NUMBER SIGN; U; None\n0041; A; T; None"
+  if unusable.is_empty() {
+    expect parse_shapes(file, joining_file).merges.get((0, 1)) == 2
+  } else {
+    line = if is_merge_first { 5 } else { 5 + owners.size }
+    expect parse_shapes(file, joining_file) fails e
+      and unusable.any(name => "{e}".starts_with("line {line}: the shape {name} "))
+  }
+}
+
 test "a font may have as many shapes as the limit, and no more" {
   full = List.filled_by(max_shapes, id => "shape; s{id}; ; 1\n").join("")
   expect parse_shapes(full).shapes.all.size == max_shapes
