@@ -8,9 +8,6 @@
 - **Does a reconnecting reader's list count as an acknowledgment?** We say yes. Otherwise a page
   could only become ready by sending held shapes again.
 - **May a reader choose the font?** We say no: each book names its own.
-- **Do marks merge, or three letters?** We merge only pairs of letters. A `merge` row for a shadda
-  and a fatha, or for a merged pair and a third letter, is accepted and never used. We could apply
-  such rows, or refuse them.
 - **Should one reader's work be limited?** It isn't. Readers take turns, so 500 that ask for pages
   without pause delay another's by about a second, and one that sends a line each minute keeps its
   place in a full server. We could limit each address's pace, and drop idle readers when it's full.

@@ -105,6 +105,9 @@ whether or not a book has their characters:
 - **A row of joining.txt** has to give the newline, the space and U+200C the type U, U+200D the type
   C, and each combining mark of Unicode's Arabic blocks the type T. Any other row is believed, so
   Unicode's own table is accepted.
+- **A `merge` row's** first two shapes each have to be given, by a `letter` row above or below it, to
+  a character whose type, listed or by default, isn't T. So marks don't merge, and nor does a merged
+  pair with a third letter.
 
 A font may have 65,536 shapes, and a book 1,048,576 pieces of text. An outline or a page may have 64 KiB.
 

@@ -51,6 +51,7 @@ type Draft {
   ids: Map<Text, ShapeId> = Map(),
   letters: Letters = Map(),
   merges: Map<(ShapeId, ShapeId), ShapeId> = Map(),
+  merge_lines: Map<ShapeId, Int> = Map(),  // the first line on which each shape is half of a pair
 }
   claim every _, id in @ids { id < @shapes.all.size }
   claim every _, id in @letters { id < @shapes.all.size }
@@ -68,6 +69,7 @@ pub fn parse(take joining_table: JoiningTable, file: Str) -> Font fails Invalid 
     }
   }
 
+  draft.check_merges()
   Draft { joining: types, shapes: all, letters, merges, .. } = take draft
   Font { edition: edition_of(all), joining: types, shapes: all, letters, merges }
 }
@@ -118,6 +120,39 @@ fn Draft.add_merge(edit self, record: Record, first: Str, second: Str, merged: S
   pair = (@id_of(record, first), @id_of(record, second))
   if @merges.has(pair) { fail record.invalid("this pair is listed twice") }
   @merges[pair] = @id_of(record, merged)
+  for id in [pair.0, pair.1] { _ = @merge_lines.get_or_insert(id, record.line) }
+}
+
+// This waits for the end of the file, since a shape's `letter` row may be below its merge.
+fn Draft.check_merges(self) {
+  claim succeeds == every (first, second), _ in @merges {
+    can_merge(@joining, @letters, first) and can_merge(@joining, @letters, second)
+  }
+
+  mergeable = @mergeable_shapes()
+  for (first, second), _ in @merges {
+    if not mergeable.has(first) { fail @unusable_merge(first) }
+    if not mergeable.has(second) { fail @unusable_merge(second) }
+  }
+}
+
+fn Draft.mergeable_shapes(self) -> Set<ShapeId> {
+  claim every id: ShapeId { result.has(id) == can_merge(@joining, @letters, id) }
+
+  var mergeable = Set<ShapeId>()
+  for (char, _), id in @letters {
+    if @joining.type_of(char) is not :transparent { mergeable.add(id) }
+  }
+
+  mergeable
+}
+
+fn Draft.unusable_merge(self, id: ShapeId) -> Invalid {
+  reason: LogLine = "no `letter` row gives it to a character whose joining type isn't T"
+  Invalid {
+    line: @merge_lines[id],
+    problem: "the shape {@ids.keys()[id]} can't merge, since {reason}",
+  }
 }
 
 fn edition_of(all: Shapes) -> Text {
