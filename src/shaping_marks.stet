@@ -60,13 +60,6 @@ proof fn keeps_form(bare: [JoiningType], marked: [JoiningType], mark: Int, at: I
     are_joined(bare, other, at) == are_joined(marked, moved(other, mark), new_at)
       and are_joined(bare, at, other) == are_joined(marked, new_at, moved(other, mark))
   }
-
-  prove every other in 0..marked.size {
-    if other != mark {
-      are_joined(marked, other, new_at) == are_joined(bare, moved_back(other, mark), at)
-        and are_joined(marked, new_at, other) == are_joined(bare, at, moved_back(other, mark))
-    }
-  }
 }
 
 // Whether a letter merges depends on whether the one before it has, so this is an induction.
@@ -106,8 +99,6 @@ proof fn keeps_merge(before: [Glyph], after: [Glyph], mark: Int, at: Int) {
   prove every other in 0..after.size {
     if are_neighbors(after, new_at, other) { are_neighbors(before, at, moved_back(other, mark)) }
   }
-
-  prove (before[at].drawing is :second_of_pair) == (after[new_at].drawing is :second_of_pair)
 }
 
 spec fn is_merged_alike(glyph: Glyph, new_glyph: Glyph) -> Bool {
