@@ -1,19 +1,7 @@
 # Notes
 
 ## Open questions
-- **The spec supplies no tables, shapes or books.** So the server reads them from a folder, in
-  formats of our own, except that the joining table is in Unicode's format. Does the publisher
-  already have formats?
-- **May anyone read any book?** The spec has no accounts, so anyone who can connect may.
-- **Does a reconnecting reader's list count as an acknowledgment?** We say yes. Otherwise a page
-  could only become ready by sending held shapes again.
-- **May a reader choose the font?** We say no: each book names its own.
-- **Should one reader's work be limited?** It isn't. Readers take turns, so 500 that ask for pages
-  without pause delay another's by about a second, and one that sends a line each minute keeps its
-  place in a full server. We could limit each address's pace, and drop idle readers when it's full.
-- **How slow may a reader's link be?** One that seems to take nothing for a minute is dropped, and
-  has to reconnect. With 64 KiB outlines, that happened at 1.5 KB/s, and not at 4 KB/s. We could
-  wait longer, or limit the bytes that are on their way, and not just the pieces.
+None.
 
 ## Rules that must always hold
 1. I'm told that a page is ready only when I've acknowledged its text, all of its shapes, and all
@@ -24,14 +12,21 @@
 5. I'm sent only the shapes that the page needs.
 6. A damaged piece, or one from another edition, never counts as held.
 7. If I answer each piece, my page does become ready, wherever I open the book or reconnect.
+8. In any font that the server accepts, letters never join or merge across a line's end, a space or
+   U+200C, and adding or removing an Arabic combining mark never changes a letter's shape.
 
 ## Other rules
+- Anyone who connects may read any book. A book names its font, and a reader can't choose another.
+- No address's pace is limited, since many phones can share one address. Readers take turns.
+- A full server drops no reader to make room. Only a connection that hasn't yet sent its first
+  command can lose its place to a new one.
 - An edition is a hash of a font's shapes, in order, so changing one shape makes them all stale.
   Renaming a shape, or changing a comment, a letter, a merge or the joining table, doesn't.
 - A revision is a hash of a book's pieces of text, so a new `--piece-size` can make held text stale.
   It doesn't cover the pages' numbers, which a new blank page changes, so only `ready` gives those.
 - Books in the same font share their shapes: a reader lists them when it opens the next book.
-- A list is believed, and only adds. A reader that loses a piece reconnects, and leaves it out.
+- A list is believed, counts as an acknowledgment, and only adds. A reader that loses a piece
+  reconnects, and leaves it out.
 - A held shape's components are still sent if the reader lacks them.
 - A page's text is sent first, and then each shape after its components. The next page starts once
   this one is ready.
@@ -43,7 +38,7 @@
 - A character that the joining table leaves out gets Unicode's default: marks and format characters
   are skipped over, U+200D joins, and U+200C and the rest don't.
 - A pair merges across vowel marks, but not across U+200C or U+200D. A letter merges at most once,
-  and the earlier pair wins.
+  and the earlier pair wins. A space or punctuation can be half of a pair, if a `merge` row says so.
 - A mark from outside the Arabic blocks stays with its letter, whatever the joining table says.
 - There's no fallback shape. A book that needs a form that its font lacks stops the server from
   starting. Only newlines and Unicode's default-ignorable characters need no shape.

@@ -81,6 +81,8 @@ and its NUMBER counts from 0 within the book or the font. test/reader.py is a sm
   `not-open`, `no-such-page`, `no-such-piece`, `not-in-flight` or `stale` (another edition or revision).
 - Before it closes a connection, the server says `bye` with `bad-line`, `idle` (after a minute),
   `full` or `shutdown`, if it can.
+- A reader that seems to take nothing of what it's sent for a minute is dropped, and has to
+  reconnect. A very slow link can seem so: with 64 KiB outlines, 1.5 KB/s did, and 4 KB/s didn't.
 
 ## The library
 The folder is read once, at the start. If a file is wrong, the server says where, and doesn't start.
@@ -135,17 +137,22 @@ These are proved, for every font, book and command. The numbers are those of the
   `read` changes which pages are wanted. Each piece or `ready` that's due is handed to the
   connection once. While any page is left, the server never waits for a line from a reader that has
   answered every piece that it was sent.
+- **Gaps and marks (8).** No letters join or merge across a newline, a space or U+200C. Adding a
+  combining mark of Unicode's Arabic blocks anywhere in a page, or removing one, changes no other
+  character's shape, provided that the font can draw both pages.
+- **Fonts.** A font that's accepted breaks none of the three rules for rows above.
 - **Commands.** A command is refused exactly when one of the protocol's errors applies, with that
   error, and then changes nothing. Running a command and choosing the next message never panic, and
   always end.
 
 The proofs assume that memory doesn't run out, and don't cover a connection's limits on memory and
 time. They start from the parsed files and commands, and stop at the message that's encoded and
-handed to the connection. They take the joining table as it's given, and treat an edition or a
-revision as just a word.
+handed to the connection. They take an accepted joining table as it's given, and treat an edition or
+a revision as just a word.
 
 So these are only tested:
 - Reading the library's files, and giving each book its font.
+- That a font which keeps the rules is accepted, and the file, line and reason for one that doesn't.
 - Which sides each joining type reaches toward, and whether letters join across a character that the
   table leaves out, unless it's an Arabic mark, a joiner, a space, a digit or common punctuation.
 - That the small waw and yehs, and the presentation forms of marks, stay with their letter.
