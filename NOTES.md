@@ -5,7 +5,8 @@ None.
 
 ## Rules that must always hold
 1. I'm told that a page is ready only when I've acknowledged its text, all of its shapes, and all
-   of their components, however deep.
+   of their components, however deep. Whatever I keep, those are today's pieces, under today's
+   numbers, so I never draw an old word or shape.
 2. Each letter has the form that its neighbors give it, wherever the pieces are cut.
 3. No piece separates a letter from its vowel marks, or from a letter that it merges with.
 4. I'm never sent a shape that I already hold for this edition of the font.
@@ -14,6 +15,9 @@ None.
 7. If I answer each piece, my page does become ready, wherever I open the book or reconnect.
 8. In any font that the server accepts, letters never join or merge across a line's end, a space or
    U+200C, and adding or removing an Arabic combining mark never changes a letter's shape.
+9. I'm never sent a piece in full while its fingerprint is kept.
+10. `cost` is exactly what a `read` of those pages would then send in full, if I did nothing but
+    acknowledge each piece.
 
 ## Other rules
 - Anyone who connects may read any book. A book names its font, and a reader can't choose another.
@@ -25,8 +29,10 @@ None.
 - A revision is a hash of a book's pieces of text, so a new `--piece-size` can make held text stale.
   It doesn't cover the pages' numbers, which a new blank page changes, so only `ready` gives those.
 - Books in the same font share their shapes: a reader lists them when it opens the next book.
-- A list is believed, counts as an acknowledgment, and only adds. A reader that loses a piece
+- A `have` list is believed, counts as an acknowledgment, and only adds. A reader that loses a piece
   reconnects, and leaves it out.
+- Only `keep` makes a fingerprint kept. Holding a piece doesn't, so another piece with the same
+  payload still comes in full, and `cost` counts it.
 - A held shape's components are still sent if the reader lacks them.
 - A page's text is sent first, and then each shape after its components. The next page starts once
   this one is ready.
