@@ -1,4 +1,5 @@
 // Which pieces of one book and its font a reader holds, and which are on their way.
+import bitset { BitSet }
 import ./piece { Kind, Piece, Span, is_listed }
 
 // The server waits once this many pieces are unanswered. So a reader that turns to another page
@@ -6,9 +7,11 @@ import ./piece { Kind, Piece, Span, is_listed }
 pub const window = 64
 
 pub type Ledger {
-  held_text: List<Bool>,
-  held_shapes: List<Bool>,
-  pub readonly in_flight: Map<Piece, u32>,  // each with its checksum
+  text_piece_count: Size,
+  shape_count: Size,
+  held_text: BitSet = BitSet.new(),
+  held_shapes: BitSet = BitSet.new(),
+  pub readonly in_flight: Map<Piece, u32> = Map(),  // each with its checksum
 }
   claim @in_flight.size <= window
   claim every piece, _ in @in_flight { piece.number < @piece_count(piece.kind) }
@@ -17,24 +20,20 @@ pub type Ledger {
   }
 
 pub spec fn Ledger.piece_count(self, kind: Kind) -> Int {
-  if kind is :text { @held_text.size } else { @held_shapes.size }
+  if kind is :text { @text_piece_count } else { @shape_count }
 }
 
 pub fn new(text_piece_count: Size, shape_count: Size) -> Ledger {
   claim every piece: Piece { result.is_missing(piece) }
   claim result.piece_count(:text) == text_piece_count and result.piece_count(:shape) == shape_count
 
-  Ledger {
-    held_text: List.filled(text_piece_count, false),
-    held_shapes: List.filled(shape_count, false),
-    in_flight: Map(),
-  }
+  Ledger { text_piece_count, shape_count }
 }
 
 pub fn Ledger.holds(self, piece: Piece) -> Bool {
   match piece.kind {
-    :text => piece.number < @held_text.size and @held_text[piece.number]
-    :shape => piece.number < @held_shapes.size and @held_shapes[piece.number]
+    :text => @held_text.has(piece.number)
+    :shape => @held_shapes.has(piece.number)
   }
 }
 
@@ -79,8 +78,8 @@ pub fn Ledger.answer(edit self, piece: Piece, checksum: u32?) -> Outcome {
   expected = @in_flight.swap_remove(piece) else return :not_in_flight
   if checksum != expected { return :damaged }
   match piece.kind {
-    :text => @held_text[piece.number] = true
-    :shape => @held_shapes[piece.number] = true
+    :text => @held_text.add(piece.number)
+    :shape => @held_shapes.add(piece.number)
   }
 
   :accepted
@@ -101,18 +100,24 @@ pub fn Ledger.add_held(edit self, kind: Kind, spans: [Span]) fails NoSuchPiece {
   claim if fails { identical(self, old self) }
 
   match kind {
-    :text => set_all(edit @held_text, spans)
-    :shape => set_all(edit @held_shapes, spans)
+    :text => add_all(edit @held_text, @text_piece_count, spans)
+    :shape => add_all(edit @held_shapes, @shape_count, spans)
   }
 }
 
-fn set_all(edit held: List<Bool>, spans: [Span]) fails NoSuchPiece {
-  claim fails == any span in spans { span.last >= held.size }
-  claim held.size == (old held).size
-  claim every number in 0..held.size {
-    held[number] == ((old held)[number] or (succeeds and is_listed(spans, number)))
+fn add_all(edit held: BitSet, piece_count: Size, spans: [Span]) fails NoSuchPiece {
+  claim fails == any span in spans { span.last >= piece_count }
+  claim if fails { identical(held, old held) }
+  claim every number: Size {
+    held.has(number) == ((old held).has(number) or (succeeds and is_listed(spans, number)))
   }
 
-  if spans.any(span => span.last >= held.size) { fail NoSuchPiece {} }
-  for span in spans { held[span.first..span.last + 1].fill(true) }
+  if spans.any(span => span.last >= piece_count) { fail NoSuchPiece {} }
+  for at, span in spans {
+    invariant every number: Size {
+      held.has(number) == ((old held).has(number) or is_listed(spans[..at], number))
+    }
+
+    _ = held.add_range(span.first, span.last + 1)
+  }
 }
