@@ -1,15 +1,16 @@
-// A book in its font. A page is shaped whenever a reader gets to it, so only its text is kept.
+// A book in its font. A page is shaped whenever a reader gets to it, so its glyphs aren't stored.
 import sha256 { Sha256 }
 import ./cutting { PieceSize, TextPiece }
 import ./font { Font }
+import ./index { Index }
 import ./manuscript { Manuscript, PageText }
 import ./page { Page }
-import ./piece { Kind }
+import ./piece { Fingerprint, Kind }
 import ./records { Invalid }
 import ./shapes { ShapeId }
 import ./shaping
 
-// A connection has a flag for each piece, so this limits its memory.
+// A connection has flags for each piece, so this limits its memory.
 const max_text_pieces = 1 << 20
 
 pub type Book {
@@ -18,6 +19,7 @@ pub type Book {
   piece_size: PieceSize,
   pub readonly pages: List<StoredPage>,
   pub readonly text_piece_count: Size,
+  text_index: Index,
   pub readonly used_shapes: List<ShapeId>,  // those that any page needs
 
   // This is a hash of the pieces of text, so it also changes if they're cut or shaped another way.
@@ -31,6 +33,13 @@ pub type Book {
   }
 
   claim every stored in @pages { stored.first_piece <= @text_piece_count }
+
+  claim @text_index.entries.size == @text_piece_count
+  claim every stored in @pages {
+    pieces_of(@font, stored.text, @piece_size) returns pieces and every at, piece in pieces {
+      @text_index.describes(stored.first_piece + at, piece.payload())
+    }
+  }
 
 // The number that follows those of the pieces of pages[at].
 spec fn end_of(pages: [StoredPage], at: Int, piece_count: Int) -> Int {
@@ -49,12 +58,13 @@ pub fn new(take source: Manuscript, take typeface: Frozen<Font>, piece_size: Pie
 
   Manuscript { font_name, pages: texts } = take source
   var pages = List<StoredPage>(), text_piece_count: Size = 0, hash = Sha256.new()
-  var drawn = Set<ShapeId>()
+  var drawn = Set<ShapeId>(), text_index = Index.new()
   for each in take texts {
     pieces = pieces_of(typeface, each.text, piece_size) catch e { fail undrawable(each, e) }
     for piece in pieces {
       payload = piece.payload()
       hash.add("{payload.size}\n{payload}")
+      text_index.add(payload)
       for glyph in piece.glyphs {
         if glyph.shape() is some(id) { drawn.add(id) }
       }
@@ -71,7 +81,16 @@ pub fn new(take source: Manuscript, take typeface: Frozen<Font>, piece_size: Pie
   // allow(slow-guard): it passes once over the book's shapes, when the book is loaded.
   used_shapes = typeface.shapes.with_components(drawn.keys())
   revision = font.version_of(hash)
-  Book { font_name, font: typeface, piece_size, pages, text_piece_count, used_shapes, revision }
+  Book {
+    font_name,
+    font: typeface,
+    piece_size,
+    pages,
+    text_piece_count,
+    text_index,
+    used_shapes,
+    revision,
+  }
 }
 
 fn pieces_of(typeface: Font, text: Str, piece_size: PieceSize) -> List<TextPiece> {
@@ -91,6 +110,17 @@ pub spec fn Book.piece_count(self, kind: Kind) -> Int {
 
 pub spec fn Book.is_current(self, kind: Kind, version: Str) -> Bool {
   version == if kind is :shape { @font.edition } else { @revision }
+}
+
+pub fn Book.index(self, kind: Kind) -> read Index {
+  match kind {
+    :text => @text_index
+    :shape => @font.index
+  }
+}
+
+pub spec fn Book.has_fingerprint(self, kind: Kind, fingerprint: Fingerprint) -> Bool {
+  any entry in @index(kind).entries { entry.fingerprint == fingerprint }
 }
 
 // Pages are numbered from 1.

@@ -1,13 +1,15 @@
 // Decides what to send one reader of one book next. It never waits, and knows nothing of sockets.
 import ./book { Book }
+import ./kept { Kept }
 import ./ledger { Ledger, Outcome }
 import ./page { Page }
-import ./piece { Kind, Parcel, Piece, Span, is_listed }
+import ./piece { Fingerprint, Kind, Parcel, Piece, Span, is_listed }
 import ./shapes { ShapeId, Shapes }
 
 pub type Delivery {
   pub readonly book: Frozen<Book>,
   pub readonly ledger: Ledger,
+  pub readonly kept: Kept = Kept.new(),
   reading: Reading? = none,
 }
   claim if @reading is some(reading) {
@@ -38,11 +40,16 @@ pub spec fn Delivery.request(self) -> (Int, Int)? {
   (reading.number, reading.last_number)
 }
 
+pub spec fn Delivery.keeps(self, kind: Kind, fingerprint: Fingerprint) -> Bool {
+  @kept.has(@book, kind, fingerprint)
+}
+
 pub type Message = parcel(Parcel) | ready(page_number: Int, first_piece: Size, piece_count: Size)
 
 pub fn new(take opened: Frozen<Book>) -> Delivery {
   claim every piece: Piece { result.ledger.is_missing(piece) }
   claim identical(result.book, old opened) and result.request() is none
+  claim every kind: Kind, fingerprint: Fingerprint { not result.keeps(kind, fingerprint) }
 
   Delivery {
     ledger: ledger.new(opened.text_piece_count, opened.font.shapes.all.size),
@@ -95,6 +102,23 @@ pub fn Delivery.add_held(edit self, kind: Kind, version: Str, spans: [Span]) {
 
   if version != current { fail Stale {} }
   @ledger.add_held(kind, spans)
+}
+
+// Returns, for each fingerprint, whether any piece of that kind has it.
+pub fn Delivery.keep(edit self, kind: Kind, fingerprints: [Fingerprint]) -> List<Bool> {
+  claim result == fingerprints.map(each => @book.has_fingerprint(kind, each))
+  claim every other_kind: Kind, each: Fingerprint {
+    @keeps(other_kind, each)
+      == ((old self).keeps(other_kind, each)
+        or (other_kind == kind and fingerprints.has(each) and @book.has_fingerprint(kind, each)))
+  }
+
+  // It makes nothing held, and disturbs neither the pieces on their way nor the request.
+  claim identical(@ledger, old @ledger) and identical(@reading, old @reading)
+
+  var found = List<Bool>()
+  for fingerprint in fingerprints { found.push(@kept.add(@book, kind, fingerprint)) }
+  found
 }
 
 pub fn Delivery.answer(edit self, piece: Piece, checksum: u32?) -> Outcome {

@@ -2,6 +2,7 @@
 import codec
 import sha256 { Sha256 }
 import unicode
+import ./index { Index }
 import ./joining { Form, JoiningTable }
 import ./records { Invalid, Record }
 import ./shapes { Shape, ShapeId, Shapes }
@@ -15,12 +16,15 @@ pub type Letters = Map<(Char, Form), ShapeId>
 pub type Font {
   pub readonly joining: JoiningTable,
   pub readonly shapes: Shapes,
+  pub readonly index: Index,
   pub readonly letters: Letters,
   pub readonly merges: Map<(ShapeId, ShapeId), ShapeId>,
 
   // This is a hash of the shapes, so nobody can change one and forget to change the edition.
   pub readonly edition: Text,
 }
+  claim @index.entries.size == @shapes.all.size
+  claim every id, shape in @shapes.all { @index.describes(id, shape.payload()) }
   claim every _, id in @letters { id < @shapes.all.size }
   claim every _, id in @merges { id < @shapes.all.size }
   claim has_rows_for_joined_letters(@joining, @letters)
@@ -71,7 +75,14 @@ pub fn parse(take joining_table: JoiningTable, file: Str) -> Font fails Invalid 
 
   draft.check_merges()
   Draft { joining: types, shapes: all, letters, merges, .. } = take draft
-  Font { edition: edition_of(all), joining: types, shapes: all, letters, merges }
+  Font {
+    edition: edition_of(all),
+    index: index_of(all),
+    joining: types,
+    shapes: all,
+    letters,
+    merges,
+  }
 }
 
 fn Draft.id_of(self, record: Record, name: Str) -> ShapeId fails Invalid {
@@ -153,6 +164,12 @@ fn Draft.unusable_merge(self, id: ShapeId) -> Invalid {
     line: @merge_lines[id],
     problem: "the shape {@ids.keys()[id]} can't merge, since {reason}",
   }
+}
+
+fn index_of(all: Shapes) -> Index {
+  var shape_index = Index.new()
+  for shape in all.all { shape_index.add(shape.payload()) }
+  shape_index
 }
 
 fn edition_of(all: Shapes) -> Text {

@@ -201,6 +201,7 @@ test "a line that isn't a command closes the connection" with scenarios {
     "have shape",
     "have shape {edition} 3-2",
     "have shape {edition} 3-",
+    "keep text",
   )
   with_server(() => {
     reply = write_bytes("a", "{line}\nbooks\n", 1s)
@@ -384,5 +385,47 @@ test "a merge may come before its letter row, and be of punctuation" with scenar
   with_library(false, () => {
     write_sample(shapes: "shape; x; ; o\nshape; xx; ; o\nmerge; x; x; xx\nletter; 0021; x")
     expect words_sent_for("!!") == "163 + -"
+  })
+}
+
+// The fingerprints of the sample's first page: its text, and shapes 139 and 150.
+const first_text = "394b60df8b929736"
+const lam_alef = "33fa5bfe31078745"
+const fatha = "37e9a3ab5ee687d9"
+
+// Starts the server on the sample, with these files in place of its own, and opens the book on "a".
+fn open_nile(book: Str = sample_book, shapes: Str = sample_shapes, piece_size: Int = 256) {
+  write_file("library/books/nile.txt", book)
+  write_file("library/fonts/naskh/shapes.txt", shapes)
+  write_file("library/fonts/naskh/joining.txt", sample_joining)
+  start(["--listen", "127.0.0.1:8090", "--library", "library", "--piece-size", "{piece_size}"])
+  expect send("a", "open nile\n").starts_with("opened ")
+}
+
+test "`keep` says which fingerprints a piece of that kind has, needed or not" with scenarios {
+  tatweel = "48512e9b4a070c2c"
+  with_library(false, () => {
+    open_nile()
+    expect send("b", "keep text {first_text}\n") == "error not-open\n"
+    expect send("a", "keep text {first_text} 0000000000000000\n") == "kept 10\n"
+    expect send("a", "keep shape {lam_alef} {fatha} {tatweel} {first_text}\n") == "kept 1110\n"
+    expect send("a", "keep text ffffffffffffffff {first_text} {first_text}\n") == "kept 011\n"
+  })
+}
+
+test "a fingerprint has to be 16 lower-case hex digits" with scenarios {
+  list = each(
+    "text",
+    "text 394b",
+    "text 394B60DF8B929736",
+    "text {first_text}00",
+    "text {first_text} 394b60df8b92973g",
+    "text +94b60df8b929736",
+    "glyph {first_text}",
+  )
+  with_library(false, () => {
+    open_nile()
+    reply = write_bytes("a", "keep {list}\nbooks\n", 1s)
+    expect reply.bytes() == "bye bad-line\n" and reply.is_closed()
   })
 }

@@ -1,5 +1,6 @@
 // A piece is what's sent, checked and acknowledged: a stretch of text, or one shape.
 import crc
+import sha256
 
 pub type Kind = text | shape
 
@@ -15,6 +16,13 @@ pub data Span { first: Size, last: Size } where first <= last
 
 pub spec fn is_listed(spans: [Span], number: Int) -> Bool {
   any span in spans { span.first <= number <= span.last }
+}
+
+// It stands for a payload alone, so it outlasts the piece's number, and the revision or edition.
+pub type Fingerprint = u64
+
+pub fn fingerprint_of(payload: Str) -> Fingerprint {
+  sha256.sha256(payload).be64(0) else panic("a digest has 32 bytes")
 }
 
 // A piece with its contents, as it's sent.

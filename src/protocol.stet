@@ -1,8 +1,9 @@
 // The lines that a reader sends, and what it's sent back. README.md describes them.
+import codec
 import ./book { Book }
 import ./delivery { Message }
 import ./library { Library }
-import ./piece { Kind, Piece, Span }
+import ./piece { Fingerprint, Kind, Piece, Span }
 
 pub const max_line_size = 4096
 
@@ -10,6 +11,7 @@ pub type Command =
   | books
   | open(name: Text)
   | have(kind: Kind, version: Text, spans: List<Span>)
+  | keep(kind: Kind, fingerprints: List<Fingerprint>)
   | read(first: Int, last: Int?)
   | answer(piece: Piece, checksum: u32?)
 
@@ -31,6 +33,7 @@ pub fn parse_command(line: [u8]) -> Command? {
     ["open", name] => :open(name)
     ["have", kind, version, ..] =>
       :have(try Kind.from_name(kind), version, try parse_spans(words[3..]))
+    ["keep", kind, _, ..] => :keep(try Kind.from_name(kind), try parse_fingerprints(words[2..]))
     ["read", first] => :read(try parse_number(first), none)
     ["read", first, last] => :read(try parse_number(first), try parse_number(last))
     ["ack", kind, number, sum] => :answer(try parse_piece(kind, number), try parse_checksum(sum))
@@ -60,6 +63,16 @@ fn parse_spans(words: [Str]) -> List<Span>? {
   spans
 }
 
+fn parse_fingerprints(words: [Str]) -> List<Fingerprint>? {
+  var fingerprints = List<Fingerprint>()
+  for word in words {
+    if word.size != 16 or word != word.lower_ascii() { return none }
+    fingerprints.push(try (try codec.from_hex(word)).be64(0))
+  }
+
+  fingerprints
+}
+
 pub fn catalog(shelf: Library) -> Text {
   var text = "books {shelf.books.size}\n"
   for name, each in shelf.books { text.add("book {name} {each.pages.size} {each.font_name}\n") }
@@ -71,6 +84,8 @@ pub fn opened(the_book: Book) -> Text {
   shapes = "shape {the_book.font.edition} {the_book.font.shapes.all.size}"
   "opened {the_book.pages.size} {text} {shapes}\n"
 }
+
+pub fn kept(found: [Bool]) -> Text { "kept {found.map(is_found => "{Int(is_found)}").join("")}\n" }
 
 pub fn Refusal.line(self) -> Text { "error {@word}\n" }
 

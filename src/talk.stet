@@ -83,6 +83,10 @@ fn run_command(command: Command, shelf: Library, edit session: Delivery?) -> Tex
 
       "ok\n"
     }
+    :keep(kind, fingerprints) => {
+      edit open = session else fail :not_open
+      protocol.kept(open.keep(kind, fingerprints))
+    }
     :read(first, last) => {
       edit open = session else fail :not_open
       open.read(first, last else open.book.pages.size) catch _ { fail :no_such_page }

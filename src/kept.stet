@@ -1,0 +1,35 @@
+// The payloads of one book and its font that a reader says it has, by their fingerprints.
+import bitset { BitSet }
+import ./book { Book }
+import ./piece { Fingerprint, Kind }
+
+// A fingerprint is recorded as the number of the first piece that has it, and one that no piece has
+// is dropped. So this takes a bit for each piece, however many fingerprints a reader lists.
+pub type Kept { text: BitSet = BitSet.new(), shapes: BitSet = BitSet.new() }
+
+pub fn Kept.new() -> Kept { Kept {} }
+
+fn Kept.numbers(self, kind: Kind) -> edit BitSet {
+  match kind {
+    :text => @text
+    :shape => @shapes
+  }
+}
+
+pub spec fn Kept.has(self, opened: Book, kind: Kind, fingerprint: Fingerprint) -> Bool {
+  opened.index(kind).first_with.get(fingerprint) is some(number) and @numbers(kind).has(number)
+}
+
+// Returns whether any piece of that kind has the fingerprint.
+pub fn Kept.add(edit self, opened: Book, kind: Kind, fingerprint: Fingerprint) -> Bool {
+  claim result == opened.has_fingerprint(kind, fingerprint)
+  claim every other_kind: Kind, other: Fingerprint {
+    @has(opened, other_kind, other)
+      == ((old self).has(opened, other_kind, other)
+        or (result and other_kind == kind and other == fingerprint))
+  }
+
+  number = opened.index(kind).first_with.get(fingerprint) else return false
+  @numbers(kind).add(number)
+  true
+}
