@@ -2,10 +2,10 @@
 import sha256 { Sha256 }
 import ./cutting { PieceSize, TextPiece }
 import ./font { Font }
-import ./index { Index }
+import ./index { Entry, Index }
 import ./manuscript { Manuscript, PageText }
 import ./page { Page }
-import ./piece { Fingerprint, Kind }
+import ./piece { Fingerprint, Kind, Piece }
 import ./records { Invalid }
 import ./shapes { ShapeId }
 import ./shaping
@@ -117,6 +117,21 @@ pub fn Book.index(self, kind: Kind) -> read Index {
     :text => @text_index
     :shape => @font.index
   }
+}
+
+pub fn Book.entry(self, piece: Piece) -> Entry {
+  require piece.number < @index(piece.kind).entries.size
+
+  @index(piece.kind).entries[piece.number]
+}
+
+pub spec fn Book.is_fingerprint_of(
+  self,
+  piece: Piece,
+  kind: Kind,
+  fingerprint: Fingerprint,
+) -> Bool {
+  kind == piece.kind and @index(kind).entries.get(piece.number)?.fingerprint == fingerprint
 }
 
 pub spec fn Book.has_fingerprint(self, kind: Kind, fingerprint: Fingerprint) -> Bool {

@@ -3,7 +3,7 @@ import ./book { Book }
 import ./kept { Kept }
 import ./ledger { Ledger, Outcome }
 import ./page { Page }
-import ./piece { Fingerprint, Kind, Parcel, Piece, Span, is_listed }
+import ./piece { Fingerprint, Kind, Parcel, Piece, Span, fingerprint_of, is_listed }
 import ./shapes { ShapeId, Shapes }
 
 pub type Delivery {
@@ -44,7 +44,10 @@ pub spec fn Delivery.keeps(self, kind: Kind, fingerprint: Fingerprint) -> Bool {
   @kept.has(@book, kind, fingerprint)
 }
 
-pub type Message = parcel(Parcel) | ready(page_number: Int, first_piece: Size, piece_count: Size)
+pub type Message =
+  | parcel(Parcel)
+  | same(Parcel)  // The reader has this payload, so only its fingerprint is sent.
+  | ready(page_number: Int, first_piece: Size, piece_count: Size)
 
 pub fn new(take opened: Frozen<Book>) -> Delivery {
   claim every piece: Piece { result.ledger.is_missing(piece) }
@@ -139,10 +142,23 @@ pub fn Delivery.answer(edit self, piece: Piece, checksum: u32?) -> Outcome {
   claim if result is :not_in_flight { identical(self, old self) }
   claim @request() == (old self).request()
 
-  outcome = @ledger.answer(piece, checksum)
+  // A retry or a wrong checksum withdraws that piece's fingerprint, and no other.
+  claim (result is :accepted)
+    == (checksum is some(sum) and (old @ledger).in_flight.get(piece) == sum)
+  claim every kind: Kind, fingerprint: Fingerprint {
+    @keeps(kind, fingerprint)
+      == ((old self).keeps(kind, fingerprint)
+        and not (result is :damaged and @book.is_fingerprint_of(piece, kind, fingerprint)))
+  }
 
-  // Going over the page again finds the damaged piece, if this page needs it.
-  if outcome is :damaged and edit @reading is some(reading) { reading.next_need = 0 }
+  outcome = @ledger.answer(piece, checksum)
+  if outcome is :damaged {
+    @kept.withdraw(@book, piece)
+
+    // Going over the page again finds the damaged piece, if this page needs it.
+    if edit @reading is some(reading) { reading.next_need = 0 }
+  }
+
   outcome
 }
 
@@ -152,7 +168,7 @@ pub fn Delivery.next_message(edit self) -> Message? {
   claim terminates
 
   // A piece is sent only if the page needs it, and it's neither held nor on its way.
-  claim if result is some(:parcel(parcel)) {
+  claim if result is some(:parcel(parcel) | :same(parcel)) {
     (old @ledger).is_missing(parcel.piece)
       and @ledger.in_flight.get(parcel.piece) == parcel.checksum
       and (old @reading) is some(reading)
@@ -160,9 +176,16 @@ pub fn Delivery.next_message(edit self) -> Message? {
   }
 
   // It has that piece's contents.
-  claim if result is some(:parcel(parcel)) {
+  claim if result is some(:parcel(parcel) | :same(parcel)) {
     (old @reading) is some(reading) and reading.page.is_source_of(parcel)
   }
+
+  // It's sent in full exactly if its fingerprint isn't kept.
+  claim if result is some(:parcel(parcel) | :same(parcel)) {
+    (result is some(:same(_))) == @keeps(parcel.piece.kind, fingerprint_of(parcel.payload))
+  }
+
+  claim identical(@kept, old @kept)
 
   // A page is ready only if the reader can draw it.
   claim if result is some(:ready(number, first_piece, piece_count)) {
@@ -192,7 +215,7 @@ pub fn Delivery.next_message(edit self) -> Message? {
   // Nor does it wait for an answer to a piece that it didn't send.
   claim every piece, _ in @ledger.in_flight {
     (old @ledger).in_flight.has(piece)
-      or (result is some(:parcel(parcel)) and parcel.piece == piece)
+      or (result is some(:parcel(parcel) | :same(parcel)) and parcel.piece == piece)
   }
 
   // Sending a piece doesn't make it held, or disturb those that are on their way.
@@ -208,7 +231,7 @@ pub fn Delivery.next_message(edit self) -> Message? {
       if @ledger.is_window_full() { return none }
       parcel = reading.page.parcel(reading.next_need)
       @ledger.mark_sent(parcel.piece, parcel.checksum)
-      return :parcel(parcel)
+      return if @kept.has_payload_of(@book, parcel.piece) { :same(parcel) } else { :parcel(parcel) }
     }
 
     reading.next_need += 1

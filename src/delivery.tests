@@ -12,6 +12,7 @@ fn Delivery.drain(edit self) -> List<Text> {
   while @next_message() is some(message) {
     names.push(match message {
       :parcel(parcel) => "{parcel.piece}"
+      :same(parcel) => "same {parcel.piece}"
       :ready(number, _, _) => "ready {number}"
     })
   }
@@ -75,6 +76,27 @@ test "turning to another page doesn't repeat a shape that's on its way" {
   expect delivery.drain() == ["text 1", "shape 1", "shape 9"]
   delivery.acknowledge_all()
   expect delivery.drain() == ["ready 2"]
+}
+
+test "a damaged piece withdraws its fingerprint, even if it came in full for another page" {
+  var delivery = delivery_of("ب\n---\nا")
+  delivery.read(1, 1)
+  _ = delivery.drain()
+  expect delivery.keep(:shape, [fingerprint_of("\no0")]) == [true]
+  expect delivery.drain() == []
+
+  delivery.read(2, 2)
+  expect delivery.answer(dot, each(none, delivery.ledger.in_flight[dot] ^ 1)) == :damaged
+  delivery.read(1, 1)
+  expect delivery.drain() == ["shape 0"]
+}
+
+test "an answer to a piece that isn't on its way withdraws nothing" {
+  var delivery = delivery_of("ب")
+  _ = delivery.keep(:shape, [fingerprint_of("\no0")])
+  expect delivery.answer(dot, none) == :not_in_flight
+  delivery.read(1, 1)
+  expect delivery.drain() == ["text 0", "same shape 0", "shape 2", "shape 5"]
 }
 
 test "no more than a window of pieces is unanswered" {

@@ -1,7 +1,7 @@
 // The payloads of one book and its font that a reader says it has, by their fingerprints.
 import bitset { BitSet }
 import ./book { Book }
-import ./piece { Fingerprint, Kind }
+import ./piece { Fingerprint, Kind, Piece }
 
 // A fingerprint is recorded as the number of the first piece that has it, and one that no piece has
 // is dropped. So this takes a bit for each piece, however many fingerprints a reader lists.
@@ -20,6 +20,13 @@ pub spec fn Kept.has(self, opened: Book, kind: Kind, fingerprint: Fingerprint) -
   opened.index(kind).first_with.get(fingerprint) is some(number) and @numbers(kind).has(number)
 }
 
+pub fn Kept.has_payload_of(self, opened: Book, piece: Piece) -> Bool {
+  require piece.number < opened.index(piece.kind).entries.size
+  claim result == @has(opened, piece.kind, opened.entry(piece).fingerprint)
+
+  @numbers(piece.kind).has(opened.entry(piece).first_alike)
+}
+
 // Returns whether any piece of that kind has the fingerprint.
 pub fn Kept.add(edit self, opened: Book, kind: Kind, fingerprint: Fingerprint) -> Bool {
   claim result == opened.has_fingerprint(kind, fingerprint)
@@ -32,4 +39,16 @@ pub fn Kept.add(edit self, opened: Book, kind: Kind, fingerprint: Fingerprint) -
   number = opened.index(kind).first_with.get(fingerprint) else return false
   @numbers(kind).add(number)
   true
+}
+
+// This withdraws the piece's fingerprint, and so it affects each piece with the same payload.
+pub fn Kept.withdraw(edit self, opened: Book, piece: Piece) {
+  require piece.number < opened.index(piece.kind).entries.size
+  claim every kind: Kind, fingerprint: Fingerprint {
+    @has(opened, kind, fingerprint)
+      == ((old self).has(opened, kind, fingerprint)
+        and not opened.is_fingerprint_of(piece, kind, fingerprint))
+  }
+
+  @numbers(piece.kind).remove(opened.entry(piece).first_alike)
 }

@@ -429,3 +429,113 @@ test "a fingerprint has to be 16 lower-case hex digits" with scenarios {
     expect reply.bytes() == "bye bad-line\n" and reply.is_closed()
   })
 }
+
+const all_shapes_held = "have shape 183b2b3c1ee0170a 0-161\n"
+const opening_page = "ل\u{64e}ا\n"
+
+// Sends lines on "a", and returns the reply's lines without the payloads.
+fn ask(lines: Str) -> List<Text> {
+  reply = send("a", "{lines}\n")
+  var headers = List<Text>(), rest = reply[..]
+  while rest.cut('\n') is (line, some(after)) {
+    headers.push(line)
+    rest = match line.words().list() {
+      ["text" | "shape", _, size, _] => after[(size.to_int() else panic("no size")) + 1..]
+      else => after
+    }
+  }
+
+  headers
+}
+
+test "a kept piece is only named, and its page still waits for the answer" with scenarios {
+  with_library(false, () => {
+    open_nile()
+    _ = ask("keep text {first_text}\nkeep shape {lam_alef}\nkeep shape {fatha}")
+    expect ask("read 1 1")
+      == ["same text 0 {first_text}", "same shape 139 {lam_alef}", "same shape 150 {fatha}"]
+    expect ask("ack text 0 88080487\nack shape 139 7df65730") == []
+    expect ask("ack shape 150 4f12b3d0") == ["ready 1 0 1"]
+  })
+}
+
+test "after a line is added to a book, only its last piece comes in full" with scenarios {
+  with_library(false, () => {
+    open_nile(book: sample_book + "لا\n")
+    expect ask("{all_shapes_held}have text fcd823ef9d4e2cd3 0-3") == ["ok", "error stale"]
+    expect ask("keep text {first_text} bb4658b6e98d679f 0e304cebae57fba4 5c6c8cd18d96924a")
+      == ["kept 1110"]
+    expect ask("read 1") == ["same text 0 {first_text}"]
+    expect ask("ack text 0 88080487") == ["ready 1 0 1", "same text 1 bb4658b6e98d679f"]
+    expect ask("ack text 1 34172b7c") == ["ready 2 1 1", "same text 2 0e304cebae57fba4"]
+    expect ask("ack text 2 6ea2f892") == ["ready 3 2 1", "text 3 637 f077f9d7"]
+  })
+}
+
+test "a renumbered shape is kept, and is acknowledged under its new number" with scenarios {
+  with_library(false, () => {
+    open_nile(shapes: "shape; x; ; o\n{sample_shapes}")
+    expect ask("keep text {first_text}\nkeep shape {lam_alef} {fatha}") == ["kept 0", "kept 11"]
+    expect ask("read 1 1")
+      == ["text 0 19 d50653bb", "same shape 140 {lam_alef}", "same shape 151 {fatha}"]
+    expect ask("ack text 0 d50653bb\nack shape 151 d4615904") == []
+    expect ask("ack shape 140 7df65730") == ["shape 140 20 a5248d5e"]
+    expect ask("ack shape 140 a5248d5e") == ["ready 1 0 1"]
+  })
+}
+
+test "a page waits for the changed component of a kept shape" with scenarios {
+  with_library(false, () => {
+    shapes = sample_shapes.replace("madda; ; M0 0q3 59 -76 39z", "madda; ; o")
+    open_nile(book: "font: naskh\n\u{644}\u{622}\n", shapes: shapes)
+    expect ask("keep shape 79e4ae85698de5a6 {lam_alef} 707076caa9af0779") == ["kept 011"]
+    expect ask("read 1") == [
+      "text 0 13 9f2c2bd3",
+      "shape 10 2 b102db9b",
+      "same shape 139 {lam_alef}",
+      "same shape 141 707076caa9af0779",
+    ]
+    expect ask("ack text 0 9f2c2bd3\nack shape 139 7df65730\nack shape 141 e361964f") == []
+    expect ask("ack shape 10 b102db9b") == ["ready 1 0 1"]
+  })
+}
+
+test "a retry withdraws a fingerprint from each piece that has it, until it's kept again"
+    with scenarios {
+  with_library(false, () => {
+    open_nile(book: "font: naskh\n{opening_page}---\n{opening_page}---\n{opening_page}")
+    expect ask("{all_shapes_held}keep text {first_text}") == ["ok", "kept 1"]
+    expect ask("read 1") == ["same text 0 {first_text}"]
+    expect ask("retry text 0") == ["text 0 19 88080487"]
+    expect ask("ack text 0 88080487") == ["ready 1 0 1", "text 1 19 17d28719"]
+    expect ask("keep text {first_text}") == ["kept 1"]
+    expect ask("ack text 1 17d28719") == ["ready 2 1 1", "same text 2 {first_text}"]
+  })
+}
+
+test "pieces with equal payloads each get a `same`, which counts as unanswered" with scenarios {
+  alef = "81c66edc1cf42c32"
+  with_library(false, () => {
+    open_nile(book: "font: naskh\n{"ا".repeat(100)}\n", piece_size: 1)
+    expect ask("keep text {alef}") == ["kept 1"]
+    expect ask("read 1") == List.filled_by(64, number => "same text {number} {alef}")
+    expect ask("ack text 0 1d570731") == ["same text 64 {alef}"]
+  })
+}
+
+test "a piece that's held or on its way gets no `same`" with scenarios {
+  with_library(false, () => {
+    open_nile()
+    _ = ask("have shape 183b2b3c1ee0170a 139\nkeep shape {lam_alef} {fatha}")
+    expect ask("read 1 1") == ["text 0 19 88080487", "same shape 150 {fatha}"]
+    expect ask("read 1 1") == []
+  })
+}
+
+test "what one connection keeps doesn't count for another" with scenarios {
+  with_library(false, () => {
+    open_nile()
+    _ = ask("keep text {first_text}\nkeep shape {lam_alef} {fatha}")
+    expect pieces_in(send("b", "open nile\nread 1 1\n")) == ["text 0", "shape 139", "shape 150"]
+  })
+}

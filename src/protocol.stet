@@ -3,7 +3,7 @@ import codec
 import ./book { Book }
 import ./delivery { Message }
 import ./library { Library }
-import ./piece { Fingerprint, Kind, Piece, Span }
+import ./piece { Fingerprint, Kind, Piece, Span, fingerprint_of }
 
 pub const max_line_size = 4096
 
@@ -95,6 +95,7 @@ pub fn encode(message: Message) -> Text {
       checksum = Int(parcel.checksum).hex(8)
       "{parcel.piece} {parcel.payload.size} {checksum}\n{parcel.payload}\n"
     }
+    :same(parcel) => "same {parcel.piece} {fingerprint_of(parcel.payload).hex(16)}\n"
     :ready(page_number, first_piece, piece_count) => {
       "ready {page_number} {first_piece} {piece_count}\n"
     }

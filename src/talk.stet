@@ -6,7 +6,7 @@ import ./delivery { Delivery }
 import ./footprint
 import ./ledger
 import ./library { Library }
-import ./piece { Piece, is_listed }
+import ./piece { Fingerprint, Kind, Piece, is_listed }
 import ./protocol { Command, Refusal }
 
 pub fn options(shelf: Library) -> listener.Options {
@@ -52,16 +52,19 @@ fn run_command(command: Command, shelf: Library, edit session: Delivery?) -> Tex
   // A refused command changes nothing, and nor does asking for the books.
   claim if fails or command is :books { identical(session, old session) }
 
-  // A book is opened with nothing held, on its way or asked for.
+  // A book is opened with nothing held, kept, on its way or asked for.
   claim if succeeds and command is :open(name) {
     session is some(open)
       and identical(open.book, shelf.books[name])
       and open.request() is none
       and every piece: Piece { open.ledger.is_missing(piece) }
+      and every kind: Kind, fingerprint: Fingerprint { not open.keeps(kind, fingerprint) }
   }
 
   claim if succeeds and (old session) is some(before) {
-    session is some(after) and obeys(command, before, after)
+    session is some(after)
+      and obeys(command, before, after)
+      and keeps_as_told(command, before, after)
   }
 
   match command {
@@ -139,6 +142,20 @@ spec fn obeys(command: Command, before: Delivery, after: Delivery) -> Bool {
 
     after.ledger.holds(piece) == (before.ledger.holds(piece) or is_acknowledged)
       and after.ledger.in_flight.get(piece) == if is_answered { none } else { sent_checksum }
+  }
+}
+
+// Only `keep` makes a fingerprint kept, and only a retry or a wrong checksum withdraws one.
+spec fn keeps_as_told(command: Command, before: Delivery, after: Delivery) -> Bool {
+  every kind: Kind, fingerprint: Fingerprint {
+    was_kept = before.keeps(kind, fingerprint)
+    after.keeps(kind, fingerprint) == match command {
+      :keep(listed_kind, listed) if listed_kind == kind and listed.has(fingerprint) =>
+        before.book.has_fingerprint(kind, fingerprint)
+      :answer(piece, checksum) if checksum != before.ledger.in_flight.get(piece) =>
+        was_kept and not before.book.is_fingerprint_of(piece, kind, fingerprint)
+      else => was_kept
+    }
   }
 }
 
