@@ -47,7 +47,11 @@ spec fn end_of(pages: [StoredPage], at: Int, piece_count: Int) -> Int {
 }
 
 // Pieces of text are numbered from 0, through the whole book.
-pub data StoredPage { text: Text, first_piece: Size }
+pub data StoredPage {
+  text: Text,
+  first_piece: Size,
+  drawn: List<u16>,  // its glyphs' shapes, without their components. Any shape's number fits.
+}
 
 // Shapes every page once, so that a character that the font lacks is found before any reader is.
 pub fn new(take source: Manuscript, take typeface: Frozen<Font>, piece_size: PieceSize) -> Book {
@@ -58,19 +62,18 @@ pub fn new(take source: Manuscript, take typeface: Frozen<Font>, piece_size: Pie
 
   Manuscript { font_name, pages: texts } = take source
   var pages = List<StoredPage>(), text_piece_count: Size = 0, hash = Sha256.new()
-  var drawn = Set<ShapeId>(), text_index = Index.new()
+  var all_drawn = Set<ShapeId>(), text_index = Index.new()
   for each in take texts {
     pieces = pieces_of(typeface, each.text, piece_size) catch e { fail undrawable(each, e) }
     for piece in pieces {
       payload = piece.payload()
       hash.add("{payload.size}\n{payload}")
       text_index.add(payload)
-      for glyph in piece.glyphs {
-        if glyph.shape() is some(id) { drawn.add(id) }
-      }
     }
 
-    pages.push(StoredPage { text: each.text, first_piece: text_piece_count })
+    drawn = drawn_in(pieces)
+    for id in drawn { all_drawn.add(id) }
+    pages.push(StoredPage { text: each.text, first_piece: text_piece_count, drawn })
     text_piece_count += pieces.size
     if text_piece_count > max_text_pieces {
       problem: LogLine = "a book can't have over {max_text_pieces} pieces of text"
@@ -79,7 +82,7 @@ pub fn new(take source: Manuscript, take typeface: Frozen<Font>, piece_size: Pie
   }
 
   // allow(slow-guard): it passes once over the book's shapes, when the book is loaded.
-  used_shapes = typeface.shapes.with_components(drawn.keys())
+  used_shapes = typeface.shapes.with_components(all_drawn.keys())
   revision = font.version_of(hash)
   Book {
     font_name,
@@ -95,6 +98,17 @@ pub fn new(take source: Manuscript, take typeface: Frozen<Font>, piece_size: Pie
 
 fn pieces_of(typeface: Font, text: Str, piece_size: PieceSize) -> List<TextPiece> {
   cutting.cut(shaping.shape_page(typeface, text.char_list()), piece_size)
+}
+
+fn drawn_in(pieces: [TextPiece]) -> List<u16> {
+  var drawn = Set<u16>()
+  for piece in pieces {
+    for glyph in piece.glyphs {
+      if glyph.shape() is some(id) { drawn.add(u16(id)) }
+    }
+  }
+
+  drawn.keys()
 }
 
 fn undrawable(source: PageText, missing: shaping.NoShape) -> Invalid {

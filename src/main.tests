@@ -202,6 +202,9 @@ test "a line that isn't a command closes the connection" with scenarios {
     "have shape {edition} 3-2",
     "have shape {edition} 3-",
     "keep text",
+    "cost",
+    "cost -1",
+    "cost 1 2 3",
   )
   with_server(() => {
     reply = write_bytes("a", "{line}\nbooks\n", 1s)
@@ -465,6 +468,7 @@ test "after a line is added to a book, only its last piece comes in full" with s
     expect ask("{all_shapes_held}have text fcd823ef9d4e2cd3 0-3") == ["ok", "error stale"]
     expect ask("keep text {first_text} bb4658b6e98d679f 0e304cebae57fba4 5c6c8cd18d96924a")
       == ["kept 1110"]
+    expect ask("cost 1") == ["cost text 1 637 shape 0 0"]
     expect ask("read 1") == ["same text 0 {first_text}"]
     expect ask("ack text 0 88080487") == ["ready 1 0 1", "same text 1 bb4658b6e98d679f"]
     expect ask("ack text 1 34172b7c") == ["ready 2 1 1", "same text 2 0e304cebae57fba4"]
@@ -489,6 +493,7 @@ test "a page waits for the changed component of a kept shape" with scenarios {
     shapes = sample_shapes.replace("madda; ; M0 0q3 59 -76 39z", "madda; ; o")
     open_nile(book: "font: naskh\n\u{644}\u{622}\n", shapes: shapes)
     expect ask("keep shape 79e4ae85698de5a6 {lam_alef} 707076caa9af0779") == ["kept 011"]
+    expect ask("cost 1") == ["cost text 1 13 shape 1 2"]
     expect ask("read 1") == [
       "text 0 13 9f2c2bd3",
       "shape 10 2 b102db9b",
@@ -507,6 +512,7 @@ test "a retry withdraws a fingerprint from each piece that has it, until it's ke
     expect ask("{all_shapes_held}keep text {first_text}") == ["ok", "kept 1"]
     expect ask("read 1") == ["same text 0 {first_text}"]
     expect ask("retry text 0") == ["text 0 19 88080487"]
+    expect ask("cost 1") == ["cost text 2 38 shape 0 0"]
     expect ask("ack text 0 88080487") == ["ready 1 0 1", "text 1 19 17d28719"]
     expect ask("keep text {first_text}") == ["kept 1"]
     expect ask("ack text 1 17d28719") == ["ready 2 1 1", "same text 2 {first_text}"]
@@ -519,6 +525,7 @@ test "pieces with equal payloads each get a `same`, which counts as unanswered" 
     open_nile(book: "font: naskh\n{"ا".repeat(100)}\n", piece_size: 1)
     expect ask("keep text {alef}") == ["kept 1"]
     expect ask("read 1") == List.filled_by(64, number => "same text {number} {alef}")
+    expect ask("cost 1") == ["cost text 1 3 shape 1 21"]
     expect ask("ack text 0 1d570731") == ["same text 64 {alef}"]
   })
 }
@@ -537,5 +544,23 @@ test "what one connection keeps doesn't count for another" with scenarios {
     open_nile()
     _ = ask("keep text {first_text}\nkeep shape {lam_alef} {fatha}")
     expect pieces_in(send("b", "open nile\nread 1 1\n")) == ["text 0", "shape 139", "shape 150"]
+  })
+}
+
+test "`cost` counts each piece that the pages need once, unless it's kept" with scenarios {
+  with_library(false, () => {
+    open_nile()
+    expect ask("cost 1 1") == ["cost text 1 19 shape 2 41"]
+    expect ask("cost 1") == ["cost text 4 1791 shape 103 1910"]
+    _ = ask("keep text {first_text}\nkeep shape {lam_alef} {fatha}")
+    expect ask("cost 1 1") == ["cost text 0 0 shape 0 0"]
+  })
+}
+
+test "`cost` needs an open book, and pages that are in it" with scenarios {
+  with_library(false, () => {
+    open_nile()
+    expect send("b", "cost 1\n") == "error not-open\n"
+    expect send("a", "cost 0\ncost 5\ncost 2 1\ncost 1 5\n") == "error no-such-page\n".repeat(4)
   })
 }

@@ -1,6 +1,7 @@
 // The lines that a reader sends, and what it's sent back. README.md describes them.
 import codec
 import ./book { Book }
+import ./costing { Cost }
 import ./delivery { Message }
 import ./library { Library }
 import ./piece { Fingerprint, Kind, Piece, Span, fingerprint_of }
@@ -13,6 +14,7 @@ pub type Command =
   | have(kind: Kind, version: Text, spans: List<Span>)
   | keep(kind: Kind, fingerprints: List<Fingerprint>)
   | read(first: Int, last: Int?)
+  | cost(first: Int, last: Int?)
   | answer(piece: Piece, checksum: u32?)
 
 // A refused command changes nothing, and the connection stays open.
@@ -36,6 +38,8 @@ pub fn parse_command(line: [u8]) -> Command? {
     ["keep", kind, _, ..] => :keep(try Kind.from_name(kind), try parse_fingerprints(words[2..]))
     ["read", first] => :read(try parse_number(first), none)
     ["read", first, last] => :read(try parse_number(first), try parse_number(last))
+    ["cost", first] => :cost(try parse_number(first), none)
+    ["cost", first, last] => :cost(try parse_number(first), try parse_number(last))
     ["ack", kind, number, sum] => :answer(try parse_piece(kind, number), try parse_checksum(sum))
     ["retry", kind, number] => :answer(try parse_piece(kind, number), none)
     else => none
@@ -86,6 +90,11 @@ pub fn opened(the_book: Book) -> Text {
 }
 
 pub fn kept(found: [Bool]) -> Text { "kept {found.map(is_found => "{Int(is_found)}").join("")}\n" }
+
+pub fn cost_line(total: Cost) -> Text {
+  Cost { text, shapes } = total
+  "cost text {text.count} {text.bytes} shape {shapes.count} {shapes.bytes}\n"
+}
 
 pub fn Refusal.line(self) -> Text { "error {@word}\n" }
 

@@ -2,6 +2,7 @@
 import net
 import tasks
 import server/listener
+import ./costing
 import ./delivery { Delivery }
 import ./footprint
 import ./ledger
@@ -34,7 +35,10 @@ pub fn handle_connection(edit connection: listener.Connection, shelf: Library) {
 
     // A bad line closes the connection, since the client may be speaking some other protocol.
     command = protocol.parse_command(line) else return connection.send("bye bad-line\n")
-    reply = run_command(command, shelf, edit session) catch refusal { refusal.line() }
+    reply = run_command(command, shelf, edit session, give_others_a_turn) catch Refusal(refusal) {
+      refusal.line()
+    }
+
     if not reply.is_empty() { connection.send(reply) }
 
     give_others_a_turn()
@@ -42,15 +46,20 @@ pub fn handle_connection(edit connection: listener.Connection, shelf: Library) {
   }
 }
 
-// Returns the command's reply, which is empty if it has none.
-fn run_command(command: Command, shelf: Library, edit session: Delivery?) -> Text fails Refusal {
+// Returns the command's reply, which is empty if it has none. A long one calls `pause` as it goes.
+fn run_command(
+  command: Command,
+  shelf: Library,
+  edit session: Delivery?,
+  pause: fn() fails listener.EndReason,
+) -> Text fails Refusal | listener.EndReason {
   claim never panics
   claim terminates
-  claim if fails refusal { refusal_for(command, shelf, old session) == refusal }
-  claim if succeeds { refusal_for(command, shelf, old session) is none }
+  claim if fails Refusal(refusal) { refusal_for(command, shelf, old session) == refusal }
+  claim if not (fails Refusal) { refusal_for(command, shelf, old session) is none }
 
-  // A refused command changes nothing, and nor does asking for the books.
-  claim if fails or command is :books { identical(session, old session) }
+  // A refused command changes nothing, and nor does asking for the books or a cost.
+  claim if fails or command is :books | :cost(_, _) { identical(session, old session) }
 
   // A book is opened with nothing held, kept, on its way or asked for.
   claim if succeeds and command is :open(name) {
@@ -95,6 +104,19 @@ fn run_command(command: Command, shelf: Library, edit session: Delivery?) -> Tex
       open.read(first, last else open.book.pages.size) catch _ { fail :no_such_page }
       ""
     }
+    :cost(first, last) => {
+      open = session else fail :not_open
+      total = costing.of_pages(
+        open,
+        first,
+        last else open.book.pages.size,
+        pause,
+      ) catch delivery.NoSuchPage(_) {
+        fail :no_such_page
+      }
+
+      protocol.cost_line(total)
+    }
     :answer(piece, checksum) => {
       edit open = session else fail :not_open
       if open.answer(piece, checksum) is :not_in_flight { fail :not_in_flight }
@@ -116,8 +138,8 @@ spec fn refusal_for(command: Command, shelf: Library, session: Delivery?) -> Ref
     :have(kind, version, _) if not open.book.is_current(kind, version) => :stale
     :have(kind, _, spans) if spans.any(span => span.last >= open.book.piece_count(kind)) =>
       :no_such_piece
-    :read(first, last) if not 1 <= first <= (last else first) <= open.book.pages.size =>
-      :no_such_page
+    :read(first, last) | :cost(first, last)
+      if not 1 <= first <= (last else first) <= open.book.pages.size => :no_such_page
     :answer(piece, _) if not open.ledger.in_flight.has(piece) => :not_in_flight
     else => none
   }

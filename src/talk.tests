@@ -47,7 +47,10 @@ type Link { shelf: Library, reader: Reader, session: Delivery? = none }
 fn Link.send(edit self, lines: Str) {
   for line in lines.lines() {
     command = protocol.parse_command(line) else panic("the reader sent {line}")
-    @reader.receive(run_command(command, @shelf, edit @session) catch refusal { refusal.line() })
+    @reader.receive(run_command(command, @shelf, edit @session, () => {}) catch Refusal(refusal) {
+      refusal.line()
+    })
+
     edit open = @session else panic("the reader begins by opening a book")
     while open.next_message() is some(message) { @reader.receive(protocol.encode(message)) }
   }
