@@ -1,6 +1,8 @@
 // A reading app, which checks all that it's sent against the spec. It calls none of the server's
 // code.
+import codec
 import crc
+import sha256
 import ./tiny_font
 
 // What a book should come to. A page has a word for each character, as a piece of text does.
@@ -25,6 +27,9 @@ fn ExpectedShape.payload(self) -> Text {
 
 data Received { kind: Text, number: Int, checksum: u32, payload: Text }
 data SentList { kind: Text, version: Text, is_in_range: Bool = true }
+data SentKeep { kind: Text, fingerprints: List<Text> }
+
+fn fingerprint_of(payload: Str) -> Text { codec.hex(sha256.sha256(payload)).first_bytes(16) }
 
 pub type Reader {
   pub readonly book: Expected,
@@ -37,6 +42,13 @@ pub type Reader {
   wanted_pages: List<Int> = [],              // The first is the one that's being read.
   page_pieces: List<Int> = [],               // the numbers of the text that has come for that page
   pub readonly ready_pages: List<Int> = [],  // since the last `read`
+  sent_in_full: List<Received> = [],         // since the last `read`
+
+  // Each payload that ever came, from any edition or revision, by its fingerprint.
+  copies: Map<Text, Text> = Map(),
+  kept: Set<(Text, Text)> = Set(),  // kinds and fingerprints
+  sent_keeps: List<SentKeep> = [],  // those that have had no reply yet
+  pub readonly quoted_cost: Text = "",
 }
 
 pub fn Reader.new(take book: Expected) -> Reader { Reader { book } }
@@ -46,6 +58,8 @@ pub fn Reader.connect(edit self, book_name: Str) -> Text {
   @input.clear()
   @unanswered.clear()
   @sent_lists.clear()
+  @sent_keeps.clear()
+  @kept.clear()
   @wanted_pages.clear()
   var lines = "open {book_name}\n"
   for (kind, number) in @held.keys() { lines.add(@list(kind, "{number}")) }
@@ -74,6 +88,33 @@ pub fn Reader.list_unanswered(edit self, at: Size) -> Text {
   @list(piece.kind, "{piece.number}")
 }
 
+// Lists some of its copies under this kind, whichever kind they came as. Each bit of `choice` picks
+// every eighth copy.
+pub fn Reader.list_copies(edit self, kind: Str, choice: u8) -> Text {
+  var fingerprints: List<Text> = ["0123456789abcdef"]
+  for at, fingerprint in @copies.keys() {
+    if ((choice >> (at % 8)) & 1) == 1 { fingerprints.push(fingerprint) }
+  }
+
+  @sent_keeps.push(SentKeep { kind, fingerprints })
+  "keep {kind} {fingerprints.join(" ")}\n"
+}
+
+// Gets a copy of each shape some other way, without learning its number.
+pub fn Reader.copy_font(edit self) {
+  for shape in @book.shapes { @copies[fingerprint_of(shape.payload())] = shape.payload() }
+}
+
+// What has come in full since the last `read`, in the words of a reply to `cost`.
+pub fn Reader.actual_cost(self) -> Text {
+  totals = ["text", "shape"].map(kind => {
+    pieces = @sent_in_full.filter(piece => piece.kind == kind)
+    "{kind} {pieces.size} {pieces.sum(piece => piece.payload.size)}"
+  })
+
+  "cost {totals.join(" ")}"
+}
+
 pub type ListFault = unknown_version | other_kinds_version | past_the_end
 
 // Lists every piece of one kind, in a way that has to be refused.
@@ -98,11 +139,13 @@ pub fn Reader.expect_outline(edit self, number: Int, outline: Str) {
 // Drops a shape from storage, as an app may between connections.
 pub fn Reader.forget_shape(edit self, number: Int) { @held.swap_remove(("shape", number)) }
 
-pub fn Reader.read(edit self, first_page: Int) -> Text {
-  @wanted_pages = List.filled_by(@book.pages.size + 1 - first_page, at => first_page + at)
+pub fn Reader.read(edit self, first_page: Int, last_page: Int? = none) -> Text {
+  page_count = (last_page else @book.pages.size) + 1 - first_page
+  @wanted_pages = List.filled_by(page_count, at => first_page + at)
   @page_pieces.clear()
   @ready_pages.clear()
-  "read {first_page}\n"
+  @sent_in_full.clear()
+  if last_page is some(last) { "read {first_page} {last}\n" } else { "read {first_page}\n" }
 }
 
 pub fn Reader.unanswered_count(self) -> Int { @unanswered.size }
@@ -111,6 +154,7 @@ pub type Answer = keep | wrong_checksum | retry
 
 pub fn Reader.answer(edit self, at: Size, answer: Answer) -> Text {
   Received { kind, number, checksum, payload } = @unanswered.remove(at)
+  if answer is not :keep { @kept.swap_remove((kind, fingerprint_of(payload))) }
   match answer {
     :retry => "retry {kind} {number}\n"
     :wrong_checksum => "ack {kind} {number} {Int(checksum ^ 1).hex(8)}\n"
@@ -134,6 +178,9 @@ pub fn Reader.receive(edit self, bytes: [u8]) {
       ["ok"] | ["error", _] => @check_list_reply(line)
       ["bye", "shutdown"] => {}
       ["ready", page, first, count] => @check_ready(int(page), int(first), int(count))
+      ["kept", digits] => @check_kept(digits)
+      ["same", kind, number, fingerprint] => @check_same(kind, int(number), fingerprint)
+      ["cost", ..] => @quoted_cost = line
       [kind, number, payload_size, checksum] => {
         payload = (@input.slice(size, size + int(payload_size) + 1) else return).utf8_lossy()
         size += payload.size
@@ -163,9 +210,36 @@ fn Reader.check_list_reply(edit self, line: Str) {
   }
 }
 
+fn Reader.check_kept(edit self, digits: Str) {
+  SentKeep { kind, fingerprints } = @sent_keeps.remove(0)
+  expect digits.size == fingerprints.size
+
+  in_font = @book.shapes.map(shape => fingerprint_of(shape.payload()))
+  for at, fingerprint in fingerprints {
+    if kind == "shape" {
+      expect digits[at] == if in_font.has(fingerprint) { '1' } else { '0' }
+    }
+
+    @kept.add((kind, fingerprint))
+  }
+}
+
+fn Reader.check_same(edit self, kind: Str, number: Int, fingerprint: Str) {
+  expect @kept.has((kind, fingerprint))
+  payload = @copies[fingerprint]
+  @check_due(kind, number, crc.crc32(0, "{kind} {number}\n{payload}"), payload)
+}
+
 fn Reader.check_piece(edit self, kind: Str, number: Int, checksum_hex: Str, payload: Str) {
   checksum = crc.crc32(0, "{kind} {number}\n{payload}")
   expect Int(checksum).hex(8) == checksum_hex
+  expect not @kept.has((kind, fingerprint_of(payload)))
+  @copies[fingerprint_of(payload)] = payload
+  @sent_in_full.push(Received { kind, number, checksum, payload })
+  @check_due(kind, number, checksum, payload)
+}
+
+fn Reader.check_due(edit self, kind: Str, number: Int, checksum: u32, payload: Str) {
   expect not @held.has((kind, number))
   expect not @unanswered.any(each => each.kind == kind and each.number == number)
   expect @unanswered.size < 64

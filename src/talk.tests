@@ -29,6 +29,10 @@ type Step =
   | list_shapes(u8, u8)
   | list_unanswered(u8)
   | list_wrongly(Kind, ListFault)
+  | list_copies(Kind, u8)
+  | copy_font
+  | ask_cost(u8)
+  | check_cost(u8, u8)
   | restart(redrawn: u8?, piece_size: SmallSize)
 
 // What the server is started with.
@@ -65,6 +69,18 @@ fn Link.keep_all(edit self) {
   for _ in 0..@reader.unanswered_count() { @send(@reader.answer(0, :keep)) }
 }
 
+fn Link.finish(edit self) {
+  while @reader.unanswered_count() > 0 { @keep_all() }
+}
+
+// Asks what the pages cost, and then reads them.
+fn Link.check_cost(edit self, first_page: Int, last_page: Int) {
+  @send("cost {first_page} {last_page}")
+  @send(@reader.read(first_page, last_page))
+  @finish()
+  expect @reader.quoted_cost == @reader.actual_cost()
+}
+
 fn redraw(edit setup: Setup, edit reader: Reader, number: Int) {
   outline = reader.book.shapes[number].outline
   setup.shapes_file = setup.shapes_file.replace("; {outline}\n", "; new {outline}\n")
@@ -98,6 +114,14 @@ fn check_session(take setup: Setup, expected: Expected, steps: [Step]) {
         if count > 0 { link.send(link.reader.list_unanswered(Int(choice) % count)) }
       }
       :list_wrongly(kind, fault) => link.send(link.reader.list_wrongly(kind.name, fault))
+      :list_copies(kind, choice) => link.send(link.reader.list_copies(kind.name, choice))
+      :copy_font => link.reader.copy_font()
+      :ask_cost(choice) => link.send("cost {1 + Int(choice) % setup.pages.size}")
+      :check_cost(from, to) => {
+        (one, other) = (1 + Int(from) % setup.pages.size, 1 + Int(to) % setup.pages.size)
+        link.check_cost(min(one, other), max(one, other))
+        link.send(link.reader.read(first_page))
+      }
       :restart(redrawn, piece_size) => {
         if redrawn is some(choice) {
           redraw(edit setup, edit link.reader, Int(choice) % shape_count)
@@ -110,7 +134,7 @@ fn check_session(take setup: Setup, expected: Expected, steps: [Step]) {
     }
   }
 
-  while link.reader.unanswered_count() > 0 { link.keep_all() }
+  link.finish()
   expect link.reader.ready_pages == [1, 2, 3].filter(page => page >= first_page)
 }
 
@@ -130,18 +154,40 @@ test "whatever a reader does, it's sent what the model says, and gets to the end
   check_session(setup, model.in_tiny_font(pages), steps)
 }
 
+fn setup_of(made_up: random_book.RandomBook, piece_size: SmallSize) -> Setup {
+  Setup {
+    joining_file: made_up.joining_file(),
+    shapes_file: made_up.shapes_file(),
+    pages: made_up.pages,
+    piece_size,
+  }
+}
+
 test "a reader is sent what the model says, whatever the font" (
   seed: u64,
   piece_size: SmallSize,
   steps: [Step],
 ) {
   made_up = random_book.new(seed)
-  setup = Setup {
-    joining_file: made_up.joining_file(),
-    shapes_file: made_up.shapes_file(),
-    pages: made_up.pages,
-    piece_size,
-  }
+  check_session(setup_of(made_up, piece_size), made_up.expected(), steps)
+}
 
-  check_session(setup, made_up.expected(), steps)
+// Few generated sessions get this far by themselves.
+test "a reader that comes back with its copies after a correction is told the exact cost" (
+  seed: u64,
+  piece_sizes: [SmallSize; 2],
+  choices: [u8; 5],
+  answers: [(u8, Answer)],
+) {
+  made_up = random_book.new(seed)
+  var steps: List<Step> = [
+    :check_cost(0, 2),
+    :restart(choices[0], piece_sizes[1]),
+    :list_copies(:text, ~choices[1]),
+    :list_copies(:shape, ~choices[2]),
+    :turn_to(1),
+  ]
+  for (choice, answer) in answers { steps.push(:answer(choice, answer)) }
+  steps.push(:check_cost(choices[3], choices[4]))
+  check_session(setup_of(made_up, piece_sizes[0]), made_up.expected(), steps)
 }
