@@ -32,6 +32,10 @@ def reopen_a_held_book(reader):
     return lists + ["read 1"]
 
 
+def ask_the_cost(_):
+    return ["cost 1"] * 9000
+
+
 def slowest_page(busy_lines):
     """Returns the seconds that it took, while each of the other readers sent `busy_lines`."""
     seconds = []
@@ -57,7 +61,7 @@ def main():
     shutil.copytree(SAMPLE, LIBRARY)
     book = "font: naskh\n" + "---\n".join([PAGE] * PAGE_COUNT)
     (LIBRARY / "books/long.txt").write_text(book, "utf-8")
-    loads = [repeat_a_read, leaf_through_the_book, reopen_a_held_book]
+    loads = [repeat_a_read, leaf_through_the_book, reopen_a_held_book, ask_the_cost]
     seconds = {load.__name__: slowest_page(load) for load in loads}
     assert max(seconds.values()) < MAX_SECONDS, seconds
 

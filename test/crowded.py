@@ -3,7 +3,7 @@
 import os
 import pathlib
 
-from reader import Full, Reader, server
+from reader import Full, Reader, fingerprint, server
 
 os.environ["STET_MEMORY"] = "256M"
 
@@ -53,6 +53,10 @@ def check(name, min_readers, pages, shapes=SMALL_FONT, piece_size=256):
         readers = fill(len(pages))
         print(f"{name}: {len(readers)} readers")
         assert len(readers) >= min_readers
+
+        for reader in readers:
+            assert reader.list_fingerprints("shape", [fingerprint(b"\no")]) == "1"
+            reader.cost(1, len(pages))
 
         # None was dropped to make room for the rest.
         for reader in readers:

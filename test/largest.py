@@ -21,6 +21,8 @@ MARKED_PAGE = "ب" + "\u064e" * (MAX_PAGE_BYTES // 2 - 2) + "\n"
 SHORT_PAGE = "بب ب\u064eب " * 9 + "\n"
 SHORT_PAGE_COUNT = MAX_TEXT_PIECES // 55
 
+NOTHING = {"text": [0, 0], "shape": [0, 0]}
+
 
 def write(path, text):
     (LIBRARY / path).parent.mkdir(parents=True, exist_ok=True)
@@ -71,6 +73,22 @@ def main():
 
         with timed("listing all of that again"):
             assert read_texts(reader, "full", 16, 16) == [FULL_PAGE]
+
+        with timed("the cost of the largest book"):
+            newcomer = Reader()
+            newcomer.open("full")
+            cost = newcomer.cost(1, 16)
+            assert (cost["text"][0], cost["shape"][0]) == (MAX_TEXT_PIECES, MAX_SHAPES)
+
+        with timed("keeping all of its payloads"):
+            newcomer.copies = reader.copies
+            for kind, copies in newcomer.copies.items():
+                assert newcomer.list_fingerprints(kind, list(copies)) == "1" * len(copies)
+
+        with timed("one of the largest pages, from those copies"):
+            assert newcomer.cost(1, 16) == NOTHING
+            assert [text for text, _ in newcomer.read(1, 1)] == [FULL_PAGE]
+            assert newcomer.sent_in_full == NOTHING
 
         with timed("one letter with a page of marks"):
             assert read_texts(reader, "marked", 1, 1) == [MARKED_PAGE]

@@ -1,5 +1,6 @@
 """A reader for the scripts in this folder. It fails if the server breaks a rule."""
 import contextlib
+import hashlib
 import os
 import socket
 import subprocess
@@ -21,6 +22,10 @@ def server(library, *flags):
     assert process.returncode == 0, "the server didn't stop cleanly"
 
 
+def fingerprint(payload):
+    return hashlib.sha256(payload).hexdigest()[:16]
+
+
 class Full(Exception):
     """The server has no room for another reader."""
 
@@ -28,6 +33,7 @@ class Full(Exception):
 class Reader:
     def __init__(self):
         self.held = {"text": {}, "shape": {}}
+        self.copies = {"text": {}, "shape": {}}  # payloads, by their fingerprints
         self.versions = {}
 
     def open(self, book):
@@ -52,9 +58,31 @@ class Reader:
                 self.send(f"have {kind} {version} " + " ".join(numbers[at : at + 400]))
                 assert self.receive() == ["ok"]
 
+    def list_fingerprints(self, kind, fingerprints):
+        """Returns the server's digit for each."""
+        digits = []
+        for at in range(0, len(fingerprints), 240):
+            self.send(f"keep {kind} " + " ".join(fingerprints[at : at + 240]))
+            reply, word = self.receive()
+            assert reply == "kept"
+            digits.append(word)
+
+        return "".join(digits)
+
+    def cost(self, first, last):
+        """Returns a count and a size for each kind."""
+        self.send(f"cost {first} {last}")
+        reply, _, text_count, text_size, _, shape_count, shape_size = self.receive()
+        assert reply == "cost"
+        return {
+            "text": [int(text_count), int(text_size)],
+            "shape": [int(shape_count), int(shape_size)],
+        }
+
     def read(self, first, last):
         """Returns each page's text, and the word for each of its characters."""
         self.send(f"read {first} {last}")
+        self.sent_in_full = {"text": [0, 0], "shape": [0, 0]}
         pages = []
         while len(pages) <= last - first:
             kind, *fields = self.receive()
@@ -62,6 +90,8 @@ class Reader:
                 number, first_piece, count = map(int, fields)
                 assert number == first + len(pages)
                 pages.append(self.draw(range(first_piece, first_piece + count)))
+            elif kind == "same":
+                self.use_copy(*fields)
             else:
                 self.keep(kind, *fields)
 
@@ -70,6 +100,17 @@ class Reader:
     def keep(self, kind, number, size, checksum):
         payload = self.input.read(int(size) + 1)[:-1]
         assert zlib.crc32(f"{kind} {number}\n".encode() + payload) == int(checksum, 16)
+        self.copies[kind][fingerprint(payload)] = payload
+        self.sent_in_full[kind][0] += 1
+        self.sent_in_full[kind][1] += len(payload)
+        self.hold(kind, number, payload, checksum)
+
+    def use_copy(self, kind, number, its_fingerprint):
+        payload = self.copies[kind][its_fingerprint]
+        checksum = zlib.crc32(f"{kind} {number}\n".encode() + payload)
+        self.hold(kind, number, payload, f"{checksum:08x}")
+
+    def hold(self, kind, number, payload, checksum):
         assert int(number) not in self.held[kind], f"{kind} {number} was sent again"
         words, rest = payload.decode().split("\n", 1)
         self.held[kind][int(number)] = (words.split(), rest)

@@ -1,0 +1,81 @@
+#!/usr/bin/env python3
+"""Runs `keep` and `cost` through the built server, on a book with the most pages and pieces, which
+all differ."""
+import os
+import pathlib
+import time
+
+from reader import Reader, fingerprint, server
+
+os.environ["STET_MEMORY"] = "512M"
+
+LIBRARY = pathlib.Path("library")
+PAGE_COUNT = 1 << 20
+BUSY_COUNT = 100
+
+# If readers take turns, a page takes a few milliseconds for each busy one.
+MAX_SECONDS = 3
+
+
+def write_library(pages):
+    """Each hex digit's shape has that digit's value as its number."""
+    rows = [f"shape; s{n}; ; o{n}\nletter; {ord(f'{n:x}'):x}; s{n}" for n in range(16)]
+    files = {
+        "fonts/hex/joining.txt": "",
+        "fonts/hex/shapes.txt": "\n".join(rows),
+        "books/count.txt": "font: hex\n" + "---\n".join(pages),
+    }
+    for path, text in files.items():
+        (LIBRARY / path).parent.mkdir(parents=True, exist_ok=True)
+        (LIBRARY / path).write_text(text)
+
+
+def payload_of(page):
+    words = [str(int(digit, 16)) for digit in page.strip()]
+    return f"{' '.join(words)} -\n{page}".encode()
+
+
+def check_a_correction(old_pages, corrected):
+    reader = Reader()
+    reader.open("count")
+    reader.copies["text"] = {fingerprint(each): each for each in map(payload_of, old_pages)}
+    digits = reader.list_fingerprints("text", list(reader.copies["text"]))
+    assert digits == "1" * (PAGE_COUNT - 1) + "0"
+
+    # A connection wouldn't have room to remember these.
+    for start in range(0, 5_000_000, 100_000):
+        unknown = [f"{n:016x}" for n in range(start, start + 100_000)]
+        assert reader.list_fingerprints("text", unknown) == "0" * len(unknown)
+
+    assert reader.cost(1, PAGE_COUNT)["text"] == [1, len(payload_of(corrected))]
+    cost = reader.cost(PAGE_COUNT - 9, PAGE_COUNT)
+    pages = reader.read(PAGE_COUNT - 9, PAGE_COUNT)
+    assert [text for text, _ in pages] == old_pages[-10:-1] + [corrected]
+    assert reader.sent_in_full == cost
+
+
+def check_turns(pages):
+    reader, *busy = readers = [Reader() for _ in range(1 + BUSY_COUNT)]
+    for each in readers:
+        each.open("count")
+
+    for each in busy:
+        each.send("\n".join(["cost 1"] * 100))
+
+    for number in range(1, 6):
+        start = time.monotonic()
+        [(text, _)] = reader.read(number, number)
+        seconds = time.monotonic() - start
+        print(f"a page beside {BUSY_COUNT} who ask the whole book's cost: {seconds:.2f} s")
+        assert text == pages[number - 1] and seconds < MAX_SECONDS
+
+
+def main():
+    old_pages, corrected = [f"{n:05x}\n" for n in range(PAGE_COUNT)], "c0ffee\n"
+    write_library(old_pages[:-1] + [corrected])
+    with server(LIBRARY):
+        check_a_correction(old_pages, corrected)
+        check_turns(old_pages)
+
+
+main()
