@@ -152,6 +152,8 @@ pub spec fn Book.has_fingerprint(self, kind: Kind, fingerprint: Fingerprint) -> 
   any entry in @index(kind).entries { entry.fingerprint == fingerprint }
 }
 
+pub fn Book.has_pages(self, first: Int, last: Int) -> Bool { 1 <= first <= last <= @pages.size }
+
 // Pages are numbered from 1.
 pub fn Book.page(self, number: Int) -> Page {
   require 1 <= number <= @pages.size

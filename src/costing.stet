@@ -2,7 +2,7 @@
 // while for a large book, so these functions call `pause` often, to let other readers have a turn.
 import bitset { BitSet }
 import ./book { Book }
-import ./delivery { Delivery, NoSuchPage }
+import ./delivery { Delivery }
 import ./piece { Kind, Piece }
 
 // A number of pieces, and the size of their payloads.
@@ -13,13 +13,11 @@ pub data Cost { text: Tally, shapes: Tally }
 const pieces_between_pauses = 4096
 
 pub fn of_pages<E>(open: Delivery, first: Int, last: Int, pause: fn() fails E) -> Cost {
-  claim (fails NoSuchPage) == not 1 <= first <= last <= open.book.pages.size
+  require open.book.has_pages(first, last)
   claim if succeeds { is_exact(result.text, open, first, last, :text) }
   claim if succeeds { is_exact(result.shapes, open, first, last, :shape) }
 
   opened = open.book
-  if not 1 <= first <= last <= opened.pages.size { fail NoSuchPage {} }
-
   start = opened.pages[first - 1].first_piece
   end = opened.pages.get(last)?.first_piece else opened.text_piece_count
   shapes = needed_shapes(opened, first, last, pause)
@@ -48,7 +46,7 @@ spec fn is_needed(opened: Book, first: Int, last: Int, piece: Piece) -> Bool {
 }
 
 fn needed_shapes<E>(opened: Book, first: Int, last: Int, pause: fn() fails E) -> BitSet {
-  require 1 <= first <= last <= opened.pages.size
+  require opened.has_pages(first, last)
 
   var needed = BitSet.new()
   for at in first - 1..last {

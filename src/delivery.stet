@@ -72,7 +72,7 @@ pub fn Delivery.read(edit self, first: Int, last: Int) fails NoSuchPage {
 
   claim if fails { identical(self, old self) }
 
-  if not 1 <= first <= last <= @book.pages.size { fail NoSuchPage {} }
+  if not @book.has_pages(first, last) { fail NoSuchPage {} }
   @reading = Reading { number: first, page: @book.page(first), last_number: last }
 }
 

@@ -35,28 +35,39 @@ pub fn handle_connection(edit connection: listener.Connection, shelf: Library) {
 
     // A bad line closes the connection, since the client may be speaking some other protocol.
     command = protocol.parse_command(line) else return connection.send("bye bad-line\n")
-    reply = run_command(command, shelf, edit session, give_others_a_turn) catch Refusal(refusal) {
-      refusal.line()
-    }
-
-    if not reply.is_empty() { connection.send(reply) }
+    reply = run_command(command, shelf, edit session) catch refusal { :text(refusal.line()) }
+    text = text_of(reply, session)
+    if not text.is_empty() { connection.send(text) }
 
     give_others_a_turn()
     if edit session is some(open) { send_what_is_due(edit connection, edit open) }
   }
 }
 
-// Returns the command's reply, which is empty if it has none. A long one calls `pause` as it goes.
-fn run_command(
-  command: Command,
-  shelf: Library,
-  edit session: Delivery?,
-  pause: fn() fails listener.EndReason,
-) -> Text fails Refusal | listener.EndReason {
+type Reply =
+  | text(Text)  // This is empty if the command has no reply.
+  | cost(first: Int, last: Int)
+
+// A cost is worked out here, since that gives other readers turns, and `run_command` never waits.
+fn text_of(take reply: Reply, session: Delivery?) -> Text {
+  proved require if reply is :cost(first, last) {
+    session is some(open) and open.book.has_pages(first, last)
+  }
+
+  match take reply {
+    :text(text) => text
+    :cost(first, last) => {
+      open = session else panic("only an open book has a cost")
+      protocol.cost_line(costing.of_pages(open, first, last, give_others_a_turn))
+    }
+  }
+}
+
+fn run_command(command: Command, shelf: Library, edit session: Delivery?) -> Reply fails Refusal {
   claim never panics
   claim terminates
-  claim if fails Refusal(refusal) { refusal_for(command, shelf, old session) == refusal }
-  claim if not (fails Refusal) { refusal_for(command, shelf, old session) is none }
+  claim if fails refusal { refusal_for(command, shelf, old session) == refusal }
+  claim if succeeds { refusal_for(command, shelf, old session) is none }
 
   // A refused command changes nothing, and nor does asking for the books or a cost.
   claim if fails or command is :books | :cost(_, _) { identical(session, old session) }
@@ -76,13 +87,19 @@ fn run_command(
       and keeps_as_told(command, before, after)
   }
 
+  // Only `cost` is answered with a cost, and that's of the pages that it names.
+  claim if succeeds { (result is :cost(_, _)) == (command is :cost(_, _)) }
+  claim if succeeds and command is :cost(first, last) {
+    session is some(open) and result == :cost(first, last else open.book.pages.size)
+  }
+
   match command {
-    :books => protocol.catalog(shelf)
+    :books => :text(protocol.catalog(shelf))
     :open(name) => {
       if session is not none { fail :already_open }
       book = shelf.books.get(name) else fail :no_such_book
       session = delivery.new(book)
-      protocol.opened(book)
+      :text(protocol.opened(book))
     }
     :have(kind, version, spans) => {
       edit open = session else fail :not_open
@@ -93,34 +110,27 @@ fn run_command(
         }
       }
 
-      "ok\n"
+      :text("ok\n")
     }
     :keep(kind, fingerprints) => {
       edit open = session else fail :not_open
-      protocol.kept(open.keep(kind, fingerprints))
+      :text(protocol.kept(open.keep(kind, fingerprints)))
     }
     :read(first, last) => {
       edit open = session else fail :not_open
       open.read(first, last else open.book.pages.size) catch _ { fail :no_such_page }
-      ""
+      :text("")
     }
     :cost(first, last) => {
       open = session else fail :not_open
-      total = costing.of_pages(
-        open,
-        first,
-        last else open.book.pages.size,
-        pause,
-      ) catch delivery.NoSuchPage(_) {
-        fail :no_such_page
-      }
-
-      protocol.cost_line(total)
+      last_page = last else open.book.pages.size
+      if not open.book.has_pages(first, last_page) { fail :no_such_page }
+      :cost(first, last_page)
     }
     :answer(piece, checksum) => {
       edit open = session else fail :not_open
       if open.answer(piece, checksum) is :not_in_flight { fail :not_in_flight }
-      ""
+      :text("")
     }
   }
 }

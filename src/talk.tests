@@ -51,10 +51,8 @@ type Link { shelf: Library, reader: Reader, session: Delivery? = none }
 fn Link.send(edit self, lines: Str) {
   for line in lines.lines() {
     command = protocol.parse_command(line) else panic("the reader sent {line}")
-    @reader.receive(run_command(command, @shelf, edit @session, () => {}) catch Refusal(refusal) {
-      refusal.line()
-    })
-
+    reply = run_command(command, @shelf, edit @session) catch refusal { :text(refusal.line()) }
+    @reader.receive(text_of(reply, @session))
     edit open = @session else panic("the reader begins by opening a book")
     while open.next_message() is some(message) { @reader.receive(protocol.encode(message)) }
   }
