@@ -5,7 +5,7 @@ import ./font { Font }
 import ./index { Entry, Index }
 import ./manuscript { Manuscript, PageText }
 import ./page { Page }
-import ./piece { Fingerprint, Kind, Piece }
+import ./piece { Fingerprint, Kind, Parcel, Piece }
 import ./records { Invalid }
 import ./shapes { ShapeId }
 import ./shaping
@@ -34,12 +34,24 @@ pub type Book {
 
   claim every stored in @pages { stored.first_piece <= @text_piece_count }
 
+  // What's stored for `keep` and `cost` is what shaping the page gives.
   claim @text_index.entries.size == @text_piece_count
   claim every stored in @pages {
     pieces_of(@font, stored.text, @piece_size) returns pieces and every at, piece in pieces {
       @text_index.describes(stored.first_piece + at, piece.payload())
     }
   }
+
+  claim every stored in @pages {
+    pieces_of(@font, stored.text, @piece_size) returns pieces and are_drawn_in(pieces, stored.drawn)
+  }
+
+// `ids` has each shape that the pieces draw, and no other.
+spec fn are_drawn_in(pieces: [TextPiece], ids: [u16]) -> Bool {
+  every id: ShapeId { lists(ids, id) == page.is_drawn(pieces, id) }
+}
+
+pub spec fn lists(ids: [u16], id: ShapeId) -> Bool { id < 1 << 16 and ids.has(u16(id)) }
 
 // The number that follows those of the pieces of pages[at].
 spec fn end_of(pages: [StoredPage], at: Int, piece_count: Int) -> Int {
@@ -101,11 +113,16 @@ fn pieces_of(typeface: Font, text: Str, piece_size: PieceSize) -> List<TextPiece
 }
 
 fn drawn_in(pieces: [TextPiece]) -> List<u16> {
+  claim are_drawn_in(pieces, result)
+
+  ids = page.drawn_shapes(pieces)
   var drawn = Set<u16>()
-  for piece in pieces {
-    for glyph in piece.glyphs {
-      if glyph.shape() is some(id) { drawn.add(u16(id)) }
+  for at, id in ids {
+    invariant every each: ShapeId {
+      (each < 1 << 16 and drawn.has(u16(each))) == ids[..at].has(each)
     }
+
+    drawn.add(u16(id))
   }
 
   drawn.keys()
@@ -154,6 +171,18 @@ pub spec fn Book.has_fingerprint(self, kind: Kind, fingerprint: Fingerprint) -> 
 
 pub fn Book.has_pages(self, first: Int, last: Int) -> Bool { 1 <= first <= last <= @pages.size }
 
+// What's stored for the page and its pieces is true of it once it's shaped.
+pub spec fn Book.agrees_with(self, number: Int, shaped: Page) -> Bool {
+  opaque
+
+  @pages.get(number - 1) is some(stored)
+    and identical(shaped.font, @font)
+    and are_drawn_in(shaped.text, stored.drawn)
+    and every at, piece in shaped.text {
+      @text_index.describes(shaped.first_piece + at, piece.payload())
+    }
+}
+
 // Pages are numbered from 1.
 pub fn Book.page(self, number: Int) -> Page {
   require 1 <= number <= @pages.size
@@ -167,6 +196,8 @@ pub fn Book.page(self, number: Int) -> Page {
   claim result.first_piece + result.text.size == end_of(@pages, number - 1, @text_piece_count)
   claim every piece in result.needs { piece.number < @piece_count(piece.kind) }
 
+  claim @agrees_with(number, result)
+
   // No cut separates a letter from its vowel marks, or from the letter that it merges with.
   claim cutting.keeps_marks(result.text)
   claim every piece in result.text { shaping.has_whole_pairs(piece.glyphs) }
@@ -177,4 +208,9 @@ pub fn Book.page(self, number: Int) -> Page {
   }
 
   page.new(@font, text, stored.first_piece)
+}
+
+pub proof fn index_describes(opened: Book, page_number: Int, shaped: Page, parcel: Parcel) {
+  require opened.agrees_with(page_number, shaped) and shaped.is_source_of(parcel)
+  claim opened.index(parcel.piece.kind).describes(parcel.piece.number, parcel.payload)
 }

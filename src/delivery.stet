@@ -15,6 +15,7 @@ pub type Delivery {
   claim if @reading is some(reading) {
     1 <= reading.number <= reading.last_number <= @book.pages.size
       and identical(reading.page, @book.page(reading.number))
+      and @book.agrees_with(reading.number, reading.page)
   }
 
   // Nothing that the page needs is passed over.
@@ -230,6 +231,7 @@ pub fn Delivery.next_message(edit self) -> Message? {
     if @ledger.is_missing(reading.page.needs[reading.next_need]) {
       if @ledger.is_window_full() { return none }
       parcel = reading.page.parcel(reading.next_need)
+      proof book.index_describes(@book, reading.number, reading.page, parcel)
       @ledger.mark_sent(parcel.piece, parcel.checksum)
       return if @kept.has_payload_of(@book, parcel.piece) { :same(parcel) } else { :parcel(parcel) }
     }

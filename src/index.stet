@@ -10,6 +10,7 @@ pub type Index {
   pub readonly entries: List<Entry> = [],  // by the piece's number
   pub readonly first_with: Map<Fingerprint, u32> = Map(),
 }
+  claim @entries.size <= 1 << 32
   claim every entry in @entries { @first_with.get(entry.fingerprint) == entry.first_alike }
   claim every fingerprint, number in @first_with {
     number < @entries.size and @entries[number].fingerprint == fingerprint

@@ -34,17 +34,22 @@ pub type Page {
       @needs[@text.size + at] == Piece { kind: :shape, number: id }
     }
 
-spec fn is_drawn(text: [TextPiece], id: ShapeId) -> Bool {
+pub spec fn is_drawn(text: [TextPiece], id: ShapeId) -> Bool {
   any piece in text {
     any glyph in piece.glyphs { glyph.shape() == id }
   }
 }
 
-pub fn new(take font: Frozen<Font>, take text: List<TextPiece>, first_piece: Size) -> Page {
-  drawn = text.flat_map(piece => piece.glyphs.filter_map(glyph => glyph.shape()))
+// A shape is listed as often as it's drawn.
+pub fn drawn_shapes(text: [TextPiece]) -> List<ShapeId> {
+  claim every id: ShapeId { result.has(id) == is_drawn(text, id) }
 
+  text.flat_map(piece => piece.glyphs.filter_map(glyph => glyph.shape()))
+}
+
+pub fn new(take font: Frozen<Font>, take text: List<TextPiece>, first_piece: Size) -> Page {
   // allow(slow-guard): it passes once over the page, as shaping it did.
-  shapes = font.shapes.with_components(drawn)
+  shapes = font.shapes.with_components(drawn_shapes(text))
   needs = List.filled_by(text.size, at => Piece { kind: :text, number: first_piece + at })
     + shapes.map(id => Piece { kind: :shape, number: id })
   Page { font, text, first_piece, shapes, needs }

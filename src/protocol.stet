@@ -91,8 +91,7 @@ pub fn opened(the_book: Book) -> Text {
 
 pub fn kept(found: [Bool]) -> Text { "kept {found.map(is_found => "{Int(is_found)}").join("")}\n" }
 
-pub fn cost_line(total: Cost) -> Text {
-  Cost { text, shapes } = total
+pub fn cost_line(text: Cost, shapes: Cost) -> Text {
   "cost text {text.count} {text.bytes} shape {shapes.count} {shapes.bytes}\n"
 }
 

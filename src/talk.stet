@@ -58,7 +58,9 @@ fn text_of(take reply: Reply, session: Delivery?) -> Text {
     :text(text) => text
     :cost(first, last) => {
       open = session else panic("only an open book has a cost")
-      protocol.cost_line(costing.of_pages(open, first, last, give_others_a_turn))
+      text = costing.of_pages(open, first, last, :text, give_others_a_turn)
+      shapes = costing.of_pages(open, first, last, :shape, give_others_a_turn)
+      protocol.cost_line(text, shapes)
     }
   }
 }
