@@ -14,6 +14,10 @@ library's largest page, and tells the rest `bye full`. For each GB, that's about
 ordinary pages, or 30 at the library's limits below. The environment variable `STET_MEMORY`, as in
 `STET_MEMORY=2G`, sets the memory, which is otherwise the container's or the machine's.
 
+Once the server is three quarters full, one Internet address (for IPv6, one /48) gets no more places
+if it holds half of them, and the last eighth is for addresses that hold fewer than eight. An address
+on the server's own machine or a private network isn't held to half.
+
 ## A session
 The sample's first page is لَا, where lam and alef merge across a fatha. It needs 2 of the font's 162
 shapes. The reader's lines are marked with `>`.
@@ -55,6 +59,38 @@ M0 0q-33 66 -41 -29z
 ready 1 0 1
 ```
 
+## A session after a correction
+A correction makes a reader's lists stale, but it can still use the payloads that didn't change. Here
+the publisher has added the line لا at the sample's end, and the reader had the whole book and font.
+It lists its four payloads of text by their fingerprints, learns the cost, and fetches only the last.
+
+```
+> open nile
+opened 4 text d1f5a29a9ff15c88 4 shape 183b2b3c1ee0170a 162
+> have shape 183b2b3c1ee0170a 0-161
+ok
+> have text fcd823ef9d4e2cd3 0-3
+error stale
+> keep text 394b60df8b929736 bb4658b6e98d679f 0e304cebae57fba4 5c6c8cd18d96924a
+kept 1110
+> cost 1
+cost text 1 637 shape 0 0
+> read 1
+same text 0 394b60df8b929736
+> ack text 0 88080487
+ready 1 0 1
+same text 1 bb4658b6e98d679f
+> ack text 1 34172b7c
+ready 2 1 1
+same text 2 0e304cebae57fba4
+> ack text 2 6ea2f892
+ready 3 2 1
+text 3 637 f077f9d7
+…
+> ack text 3 f077f9d7
+ready 4 3 1
+```
+
 ## The protocol
 A command is a line of at most 4,096 bytes. Pages count from 1. A piece's KIND is `text` or `shape`,
 and its NUMBER counts from 0 within the book or the font. test/reader.py is a small client.
@@ -64,9 +100,11 @@ and its NUMBER counts from 0 within the book or the font. test/reader.py is a sm
 | `books` | Replies `books COUNT`, and `book NAME PAGES FONT` for each. |
 | `open NAME` | Replies `opened PAGES text REVISION COUNT shape EDITION COUNT`. A connection opens one book. |
 | `have shape EDITION 0-40 52 …`, `have text REVISION 0-3 …` | Counts those pieces as held, and replies `ok`. Send as many of these as it takes, before `read`. |
+| `keep KIND FINGERPRINT …` | Notes that the reader has those payloads. Replies `kept` and one word, with a digit for each: 1 if any piece of that kind in the book or its font has it, and otherwise 0. |
+| `cost FIRST [LAST]` | Replies `cost text COUNT BYTES shape COUNT BYTES`, for the pieces that those pages need and that aren't held, on their way or kept. BYTES adds up their payloads. It changes nothing. |
 | `read FIRST [LAST]` | Sends the missing pieces of each page in turn, up to LAST or the end. A new `read` replaces the last. |
 | `ack KIND NUMBER CHECKSUM` | Counts the piece as held if the checksum is right, and otherwise does as for `retry`. |
-| `retry KIND NUMBER` | Sends the piece again, when a page needs it. |
+| `retry KIND NUMBER` | Withdraws the piece's fingerprint until it's kept again, and sends the piece again when a page needs it. |
 
 - A piece is the line `KIND NUMBER SIZE CHECKSUM`, SIZE bytes of payload, and a newline. The checksum
   is the CRC-32, in hex, of `KIND NUMBER`, a newline and the payload.
@@ -74,8 +112,12 @@ and its NUMBER counts from 0 within the book or the font. test/reader.py is a sm
 - A text's payload is a line with a word for each character, and then the characters in UTF-8. A
   word is the number of the shape to draw, `+` if the character is merged into the letter before
   it, or `-` if it's invisible. So a reader never works out a form itself.
-- Answer every piece with `ack` or `retry`, even after turning to another page. The server waits
-  while 64 are unanswered.
+- A fingerprint is the first 16 hex digits, in lower case, of the SHA-256 of a payload alone. Lists
+  of them add up, may come at any time, and last for the connection. They make nothing held.
+- The line `same KIND NUMBER FINGERPRINT` takes the place of a piece whose fingerprint is kept for
+  that kind. The reader works out the checksum from its own copy and this number.
+- Answer every piece and every `same` with `ack` or `retry`, even after turning to another page. The
+  server waits while 64 are unanswered.
 - `ready PAGE FIRST COUNT` says that the page can be drawn, from COUNT pieces of text starting at FIRST.
 - A refused command changes nothing, and gets `error` with one of `no-such-book`, `already-open`,
   `not-open`, `no-such-page`, `no-such-piece`, `not-in-flight` or `stale` (another edition or revision).
@@ -99,6 +141,9 @@ letter; CODE POINT; ISOLATED; FINAL; INITIAL; MEDIAL
 merge; FIRST SHAPE; SECOND SHAPE; MERGED SHAPE
 ```
 
+**Add new shapes at a font's end.** A shape's number is its place among the `shape` rows, and
+renumbering a shape changes every payload that names it, so readers have to fetch those again.
+
 Some rows would misdraw a book, so they count as wrong too, in every font that a book names, and
 whether or not a book has their characters:
 - **A `letter` row** may give a final, initial or medial shape to a letter only if that letter has a
@@ -112,6 +157,8 @@ whether or not a book has their characters:
   pair with a third letter.
 
 A font may have 65,536 shapes, and a book 1,048,576 pieces of text. An outline or a page may have 64 KiB.
+So that `keep` and `cost` are quick, the loaded library takes up to about 50 bytes more for each piece,
+and for each page about 50 bytes and 2 for each shape that it draws. All readers share that.
 
 ## What's proved, and what's tested
 These are proved, for every font, book and command. The numbers are those of the rules in NOTES.md.
@@ -140,15 +187,21 @@ These are proved, for every font, book and command. The numbers are those of the
 - **Gaps and marks (8).** No letters join or merge across a newline, a space or U+200C. Adding a
   combining mark of Unicode's Arabic blocks anywhere in a page, or removing one, changes no other
   character's shape, provided that the font can draw both pages.
+- **What's kept (9).** A piece that's due comes as a `same` exactly if its payload's fingerprint is
+  kept for its kind, and all that's said above of a piece holds for a `same` too. A fingerprint that
+  a piece has is kept from when it's listed until a piece with it gets a `retry` or a wrong checksum.
+  `keep` finds exactly the fingerprints that pieces of that kind have, and changes nothing else.
+- **Cost (10).** A cost has the number and the payloads' total size of just the pieces that those
+  pages need, and that aren't held, on their way or kept. Asking for it changes nothing.
 - **Fonts.** A font that's accepted breaks none of the three rules for rows above.
 - **Commands.** A command is refused exactly when one of the protocol's errors applies, with that
   error, and then changes nothing. Running a command and choosing the next message never panic, and
-  always end.
+  always end, though that a `cost` ends is only tested, since it lets other readers have turns.
 
 The proofs assume that memory doesn't run out, and don't cover a connection's limits on memory and
 time. They start from the parsed files and commands, and stop at the message that's encoded and
-handed to the connection. They take an accepted joining table as it's given, and treat an edition or
-a revision as just a word.
+handed to the connection. They take an accepted joining table as it's given, and treat an edition, a
+revision or a fingerprint as just a word.
 
 So these are only tested:
 - Reading the library's files, and giving each book its font.
@@ -157,6 +210,8 @@ So these are only tested:
   table leaves out, unless it's an Arabic mark, a joiner, a space, a digit or common punctuation.
 - That the small waw and yehs, and the presentation forms of marks, stay with their letter.
 - That an edition or a revision changes when the shapes or the text do.
+- That a fingerprint is the start of the SHA-256, and that the totals of a whole `read` match the
+  `cost` before it. The proofs cover the cost, and each message by itself.
 - The size of pieces, and the order of a page's shapes.
 - Parsing each line and running it on its connection's state, the replies' text, how a shape's
   payload and each message are spelled, and the socket.
@@ -164,10 +219,11 @@ So these are only tested:
 
 The tests run generated sessions against a separately written reader, which accepts only what the
 page being read needs. The sessions use made-up fonts with every joining type, and have damaged
-pieces, stale lists, lists while pieces are on their way, reconnections and new editions. Other tests
-simulate crashes and several readers at once. The scripts in test/ need Python 3. They check the
-sample's forms against Unicode's, and run the largest font, page and book through the built server.
-They also fill it with readers, and time one reader beside 100 busy ones.
+pieces, stale lists, lists while pieces are on their way, kept copies, costs, reconnections and new
+editions. Other tests simulate crashes and several readers at once. The scripts in test/ need
+Python 3. They check the sample's forms against Unicode's, and run the largest font, page and book
+through the built server. They also fill it with readers, list six million fingerprints, and time one
+reader beside 100 busy ones.
 
 Outside the code that's proved not to panic, indexes and sums are checked at run time where the
 compiler can't prove them safe.
