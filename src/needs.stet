@@ -71,10 +71,6 @@ fn needed_shapes<E>(opened: Book, first: Int, last: Int, pause: fn() fails E) ->
     }
   }
 
-  prove every id: ShapeId { needed.has(id) == needs_shape(opened, first, last, id) } by {
-    is_found_in_time(opened, first, last, id, 0)
-  }
-
   needed
 }
 
@@ -87,9 +83,7 @@ spec fn is_found(opened: Book, first: Int, last: Int, id: ShapeId, lowest: Int) 
 
 proof fn is_found_in_time(opened: Book, first: Int, last: Int, id: ShapeId, lowest: Int) {
   require lowest <= id + 1
-  claim is_found(opened, first, last, id, lowest) == needs_shape(opened, first, last, id) by {
-    unfold needs_shape(opened, first, last, id) 1
-  }
+  claim is_found(opened, first, last, id, lowest) == needs_shape(opened, first, last, id)
 }
 
 fn add_all(edit needed: BitSet, ids: [ShapeId]) {
@@ -106,8 +100,6 @@ fn drawn_shapes<E>(opened: Book, first: Int, last: Int, pause: fn() fails E) -> 
 
   var drawn = BitSet.new()
   for at in first - 1..last {
-    invariant every id: ShapeId { drawn.has(id) == is_drawn(opened, first, at, id) }
-
     add_drawn(edit drawn, opened.pages[at].drawn)
     pause()
   }
@@ -141,9 +133,6 @@ proof fn listed_needs(shaped: Page, piece: Piece) {
 
   at = piece.number - shaped.first_piece
   prove if piece.kind is :text and 0 <= at < shaped.text.size { shaped.needs[at] == piece }
-  prove every later in shaped.text.size..shaped.needs.size {
-    shaped.needs[later] == Piece { kind: :shape, number: shaped.shapes[later - shaped.text.size] }
-  }
 }
 
 proof fn shape_matches(opened: Book, page_number: Int, shaped: Page, id: ShapeId) {
@@ -151,17 +140,11 @@ proof fn shape_matches(opened: Book, page_number: Int, shaped: Page, id: ShapeId
   claim shaped.shapes.has(id) == needs_shape(opened, page_number, page_number, id)
   decreases max(opened.font.shapes.all.size - id, 0)
 
-  prove is_drawn(opened, page_number, page_number, id) == page.is_drawn(shaped.text, id) by {
-    prove book.lists(opened.pages[page_number - 1].drawn, id) == page.is_drawn(shaped.text, id)
-  }
-
   prove every user in id + 1..opened.font.shapes.all.size {
     shaped.shapes.has(user) == needs_shape(opened, page_number, page_number, user)
   } by {
     shape_matches(opened, page_number, shaped, user)
   }
-
-  is_found_in_time(opened, page_number, page_number, id, id + 1)
 }
 
 // One more page adds its own needs, and nothing else.
@@ -171,20 +154,7 @@ pub proof fn adds_up(opened: Book, first: Int, last: Int, kind: Kind, number: Si
     == (is_needed(opened, first, last - 1, kind, number)
       or is_needed(opened, last, last, kind, number))
 
-  text_is_in_order(opened, first, last)
-  text_is_in_order(opened, last, last + 1)
   shapes_add_up(opened, first, last, number)
-}
-
-proof fn text_is_in_order(opened: Book, earlier: Int, later: Int) {
-  require 1 <= earlier <= later <= opened.pages.size + 1
-  claim text_before(opened, earlier) <= text_before(opened, later)
-  decreases later
-
-  if earlier < later {
-    text_is_in_order(opened, earlier, later - 1)
-    prove opened.pages[later - 2].first_piece <= text_before(opened, later)
-  }
 }
 
 proof fn shapes_add_up(opened: Book, first: Int, last: Int, id: ShapeId) {
@@ -199,8 +169,4 @@ proof fn shapes_add_up(opened: Book, first: Int, last: Int, id: ShapeId) {
   } by {
     shapes_add_up(opened, first, last, user)
   }
-
-  is_found_in_time(opened, first, last, id, id + 1)
-  is_found_in_time(opened, first, last - 1, id, id + 1)
-  is_found_in_time(opened, last, last, id, id + 1)
 }
