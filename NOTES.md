@@ -18,6 +18,8 @@ None.
 9. I'm never sent a piece in full while its fingerprint is kept.
 10. `cost` is exactly what a `read` of those pages would then send in full, if I did nothing but
     acknowledge each piece.
+11. What I've forgotten comes in full when I next need it, unless I've since said that I have it.
+12. Forgetting some pieces never makes the server send me others that I still hold.
 
 ## Other rules
 - Anyone who connects may read any book. A book names its font, and a reader can't choose another.
@@ -29,11 +31,17 @@ None.
 - A revision is a hash of a book's pieces of text, so a new `--piece-size` can make held text stale.
   It doesn't cover the pages' numbers, which a new blank page changes, so only `ready` gives those.
 - Books in the same font share their shapes: a reader lists them when it opens the next book.
-- A `have` list is believed, counts as an acknowledgment, and only adds. A reader that loses a piece
-  reconnects, and leaves it out.
+- A `have` list is believed, counts as an acknowledgment, and only adds.
 - Only `keep` makes a fingerprint kept. Holding a piece doesn't, so another piece with the same
   payload still comes in full, and `cost` counts it.
-- A held shape's components are still sent if the reader lacks them.
+- `forget` withdraws the fingerprint of each piece that it names, held or not, since the reader has
+  no copy. Another piece with that payload stays held if it was, and otherwise comes in full too.
+- A forgotten piece that's on its way still needs its answer, and `cost` leaves it out until then.
+  The right checksum says that the reader has it after all.
+- If the page being read needs a forgotten piece, it comes with no new `read`, and the page waits for
+  it. A page that was already ready isn't sent again until a `read` asks for it.
+- A held shape's components are still sent if the reader lacks them. Forgetting a shape forgets
+  neither its components nor the shapes that use it.
 - A page's text is sent first, and then each shape after its components. The next page starts once
   this one is ready.
 - A piece may end inside a word. It's longer than `--piece-size` only if one letter or merged pair,
