@@ -125,6 +125,15 @@ pub fn Delivery.keep(edit self, kind: Kind, fingerprints: [Fingerprint]) -> List
   found
 }
 
+// The reader has no copy of these pieces, so they're neither held nor kept.
+pub fn Delivery.forget(edit self, kind: Kind, spans: [Span]) {
+  numbers = @ledger.forget(kind, spans)
+  @kept.withdraw_all(@book, kind, numbers)
+
+  // Going over the page again finds those that it needs.
+  if edit @reading is some(reading) { reading.next_need = 0 }
+}
+
 pub fn Delivery.answer(edit self, piece: Piece, checksum: u32?) -> Outcome {
   // An answer makes a piece held only if that piece was sent, and the checksums match.
   claim every each: Piece {

@@ -52,3 +52,10 @@ pub fn Kept.withdraw(edit self, opened: Book, piece: Piece) {
 
   @numbers(piece.kind).remove(opened.entry(piece).first_alike)
 }
+
+// This withdraws the fingerprints of the pieces that have those numbers.
+pub fn Kept.withdraw_all(edit self, opened: Book, kind: Kind, forgotten: BitSet) {
+  entries = opened.index(kind).entries
+  edit numbers = @numbers(kind)
+  for number in forgotten.iter() { numbers.remove(entries[number].first_alike) }
+}

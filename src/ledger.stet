@@ -105,19 +105,31 @@ pub fn Ledger.add_held(edit self, kind: Kind, spans: [Span]) fails NoSuchPiece {
   }
 }
 
-fn add_all(edit held: BitSet, piece_count: Size, spans: [Span]) fails NoSuchPiece {
+// Returns the numbers that the spans list. A piece that's in flight still needs its answer.
+pub fn Ledger.forget(edit self, kind: Kind, spans: [Span]) -> BitSet fails NoSuchPiece {
+  var numbers = BitSet.new()
+  add_all(edit numbers, if kind is :text { @text_piece_count } else { @shape_count }, spans)
+  match kind {
+    :text => @held_text.remove_all(numbers)
+    :shape => @held_shapes.remove_all(numbers)
+  }
+
+  numbers
+}
+
+fn add_all(edit numbers: BitSet, piece_count: Size, spans: [Span]) fails NoSuchPiece {
   claim fails == any span in spans { span.last >= piece_count }
-  claim if fails { identical(held, old held) }
+  claim if fails { identical(numbers, old numbers) }
   claim every number: Size {
-    held.has(number) == ((old held).has(number) or (succeeds and is_listed(spans, number)))
+    numbers.has(number) == ((old numbers).has(number) or (succeeds and is_listed(spans, number)))
   }
 
   if spans.any(span => span.last >= piece_count) { fail NoSuchPiece {} }
   for at, span in spans {
     invariant every number: Size {
-      held.has(number) == ((old held).has(number) or is_listed(spans[..at], number))
+      numbers.has(number) == ((old numbers).has(number) or is_listed(spans[..at], number))
     }
 
-    _ = held.add_range(span.first, span.last + 1)
+    _ = numbers.add_range(span.first, span.last + 1)
   }
 }

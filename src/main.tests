@@ -564,3 +564,108 @@ test "`cost` needs an open book, and pages that are in it" with scenarios {
     expect send("a", "cost 0\ncost 5\ncost 2 1\ncost 1 5\n") == "error no-such-page\n".repeat(4)
   })
 }
+
+const everything_held = "{all_shapes_held}have text fcd823ef9d4e2cd3 0-3\n"
+
+fn open_held_nile() {
+  open_nile()
+  expect send("a", everything_held) == "ok\nok\n"
+}
+
+test "a forgotten shape is counted, and comes again when its page is next read" with scenarios {
+  with_library(false, () => {
+    open_nile()
+    _ = ask("read 1 1\nack text 0 88080487\nack shape 139 7df65730")
+    expect ask("ack shape 150 4f12b3d0") == ["ready 1 0 1"]
+    expect ask("forget shape 150") == ["ok"]
+    expect ask("cost 1 1") == ["cost text 0 0 shape 1 21"]
+    expect send("a", "read 1 1\n") == "shape 150 21 4f12b3d0\n\nM0 0q-33 66 -41 -29z\n"
+    expect ask("ack shape 150 4f12b3d0") == ["ready 1 0 1"]
+  })
+}
+
+test "`forget` takes numbers and spans, and leaves the rest held" with scenarios {
+  with_library(false, () => {
+    open_held_nile()
+    expect ask("forget text 0 2-3") == ["ok"]
+    expect ask("cost 1") == ["cost text 3 1108 shape 0 0"]
+    expect ask("read 2 2") == ["ready 2 1 1"]
+    expect send("a", "read 1 1\n") == "text 0 19 88080487\n139 150 + -\n{opening_page}\n"
+  })
+}
+
+test "a `forget` that names a piece that doesn't exist forgets nothing" with scenarios {
+  with_library(false, () => {
+    open_held_nile()
+    expect ask("forget shape 139 162") == ["error no-such-piece"]
+    expect ask("forget text 0-4") == ["error no-such-piece"]
+    expect ask("forget text 0-{1 << 56}") == ["error no-such-piece"]
+    expect ask("read 1 1") == ["ready 1 0 1"]
+  })
+}
+
+test "`forget` may name a piece that isn't held, or name one twice" with scenarios {
+  with_library(false, () => {
+    open_nile()
+    expect ask("forget shape 0-161 150") == ["ok"]
+    expect ask("cost 1") == ["cost text 4 1791 shape 103 1910"]
+  })
+}
+
+test "a forgotten piece can be listed again, and another connection still holds it" with scenarios {
+  with_library(false, () => {
+    open_held_nile()
+    _ = send("b", "open nile\n{everything_held}")
+    expect ask("forget shape 0-161") == ["ok"]
+    expect ask("cost 1") == ["cost text 0 0 shape 103 1910"]
+    expect ask("have shape 183b2b3c1ee0170a 139") == ["ok"]
+    expect ask("read 1 1") == ["shape 150 21 4f12b3d0"]
+    expect send("b", "cost 1\n") == "cost text 0 0 shape 0 0\n"
+  })
+}
+
+test "`forget` needs an open book, a kind, and numbers alone" with scenarios {
+  list = each("text", "text 3-1", "page 1", "shape 183b2b3c1ee0170a 139")
+  with_library(false, () => {
+    open_nile()
+    expect send("b", "forget text 0\n") == "error not-open\n"
+    reply = write_bytes("a", "forget {list}\nbooks\n", 1s)
+    expect reply.bytes() == "bye bad-line\n" and reply.is_closed()
+  })
+}
+
+test "the page being read gets a forgotten piece again, and waits for it" with scenarios {
+  with_library(false, () => {
+    open_nile()
+    _ = ask("read 1 1\nack text 0 88080487\nack shape 139 7df65730")
+    expect ask("forget text 0") == ["ok", "text 0 19 88080487"]
+    expect ask("ack shape 150 4f12b3d0") == []
+    expect ask("ack text 0 88080487") == ["ready 1 0 1"]
+  })
+}
+
+test "a forgotten piece that's on its way still needs its answer" with scenarios {
+  earlier = each("", "keep shape {fatha}\n")
+  (answer, reply) =
+    each(("retry shape 150", "shape 150 21 4f12b3d0"), ("ack shape 150 4f12b3d0", "ready 1 0 1"))
+  with_library(false, () => {
+    open_nile()
+    _ = ask("{earlier}read 1 1\nack text 0 88080487\nack shape 139 7df65730")
+    expect ask("forget shape 150\ncost 1 1\nread 1 1") == ["ok", "cost text 0 0 shape 0 0"]
+    expect ask(answer) == [reply]
+  })
+}
+
+test "`forget` withdraws a fingerprint from each piece that has it, and those held stay held"
+    with scenarios {
+  with_library(false, () => {
+    open_nile(book: "font: naskh\n{opening_page}---\n{opening_page}---\n{opening_page}")
+    _ = ask("{all_shapes_held}keep text {first_text}")
+    expect ask("forget text 1 3") == ["error no-such-piece"]
+    expect ask("read 1 1\nack text 0 88080487") == ["same text 0 {first_text}", "ready 1 0 1"]
+    expect ask("forget text 1\ncost 1") == ["ok", "cost text 2 38 shape 0 0"]
+    expect ask("read 1") == ["ready 1 0 1", "text 1 19 17d28719"]
+    expect ask("keep text {first_text}") == ["kept 1"]
+    expect ask("ack text 1 17d28719") == ["ready 2 1 1", "same text 2 {first_text}"]
+  })
+}

@@ -13,6 +13,7 @@ pub type Command =
   | open(name: Text)
   | have(kind: Kind, version: Text, spans: List<Span>)
   | keep(kind: Kind, fingerprints: List<Fingerprint>)
+  | forget(kind: Kind, spans: List<Span>)
   | read(first: Int, last: Int?)
   | cost(first: Int, last: Int?)
   | answer(piece: Piece, checksum: u32?)
@@ -36,6 +37,7 @@ pub fn parse_command(line: [u8]) -> Command? {
     ["have", kind, version, ..] =>
       :have(try Kind.from_name(kind), version, try parse_spans(words[3..]))
     ["keep", kind, _, ..] => :keep(try Kind.from_name(kind), try parse_fingerprints(words[2..]))
+    ["forget", kind, _, ..] => :forget(try Kind.from_name(kind), try parse_spans(words[2..]))
     ["read", first] => :read(try parse_number(first), none)
     ["read", first, last] => :read(try parse_number(first), try parse_number(last))
     ["cost", first] => :cost(try parse_number(first), none)

@@ -118,6 +118,11 @@ fn run_command(command: Command, shelf: Library, edit session: Delivery?) -> Rep
       edit open = session else fail :not_open
       :text(protocol.kept(open.keep(kind, fingerprints)))
     }
+    :forget(kind, spans) => {
+      edit open = session else fail :not_open
+      open.forget(kind, spans) catch _ { fail :no_such_piece }
+      :text("ok\n")
+    }
     :read(first, last) => {
       edit open = session else fail :not_open
       open.read(first, last else open.book.pages.size) catch _ { fail :no_such_page }
