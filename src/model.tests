@@ -44,7 +44,7 @@ pub type Reader {
   pub readonly ready_pages: List<Int> = [],  // since the last `read`
   sent_in_full: List<Received> = [],         // since the last `read`
 
-  // Each payload that ever came, from any edition or revision, by its fingerprint.
+  // Each payload that came and isn't forgotten, from any edition or revision, by its fingerprint.
   copies: Map<Text, Text> = Map(),
   kept: Set<(Text, Text)> = Set(),  // kinds and fingerprints
   sent_keeps: List<SentKeep> = [],  // those that have had no reply yet
@@ -138,6 +138,28 @@ pub fn Reader.expect_outline(edit self, number: Int, outline: Str) {
 
 // Drops a shape from storage, as an app may between connections.
 pub fn Reader.forget_shape(edit self, number: Int) { @held.swap_remove(("shape", number)) }
+
+// Throws those pieces away, with its copies of them. `payloads` has every piece of that kind, since
+// the reader may not know which number a copy has today. A span past the end has to be refused.
+pub fn Reader.forget(edit self, kind: Str, first: Int, last: Int, payloads: [Text]) -> Text {
+  is_in_range = last < payloads.size
+  if is_in_range {
+    for number in first..=last {
+      @held.swap_remove((kind, number))
+      @kept.swap_remove((kind, fingerprint_of(payloads[number])))
+      @copies.swap_remove(fingerprint_of(payloads[number]))
+    }
+  }
+
+  @sent_lists.push(SentList { kind, version: @versions[kind], is_in_range })
+  "forget {kind} {first}-{last}\n"
+}
+
+// Every piece's payload, by its number. The reader has to have read the whole book.
+pub fn Reader.payloads(self, kind: Str) -> List<Text> {
+  if kind == "shape" { return @book.shapes.map(shape => shape.payload()) }
+  List.filled_by(@piece_counts[kind], number => @held[(kind, number)])
+}
 
 pub fn Reader.read(edit self, first_page: Int, last_page: Int? = none) -> Text {
   page_count = (last_page else @book.pages.size) + 1 - first_page

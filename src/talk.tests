@@ -31,6 +31,7 @@ type Step =
   | list_wrongly(Kind, ListFault)
   | list_copies(Kind, u8)
   | copy_font
+  | forget(Kind, u8, u8)
   | ask_cost(u8)
   | check_cost(u8, u8)
   | restart(redrawn: u8?, piece_size: SmallSize)
@@ -79,6 +80,16 @@ fn Link.check_cost(edit self, first_page: Int, last_page: Int) {
   expect @reader.quoted_cost == @reader.actual_cost()
 }
 
+// The payloads come from another reader, who reads the whole book. The span may end just past them.
+fn Link.forget(edit self, kind: Kind, from: u8, to: u8) {
+  var second = Link { shelf: @shelf, reader: Reader(@reader.book) }
+  second.connect(1)
+  second.finish()
+  payloads = second.reader.payloads(kind.name)
+  (one, other) = (Int(from) % (payloads.size + 1), Int(to) % (payloads.size + 1))
+  @send(@reader.forget(kind.name, min(one, other), max(one, other), payloads))
+}
+
 fn redraw(edit setup: Setup, edit reader: Reader, number: Int) {
   outline = reader.book.shapes[number].outline
   setup.shapes_file = setup.shapes_file.replace("; {outline}\n", "; new {outline}\n")
@@ -114,6 +125,7 @@ fn check_session(take setup: Setup, expected: Expected, steps: [Step]) {
       :list_wrongly(kind, fault) => link.send(link.reader.list_wrongly(kind.name, fault))
       :list_copies(kind, choice) => link.send(link.reader.list_copies(kind.name, choice))
       :copy_font => link.reader.copy_font()
+      :forget(kind, from, to) => link.forget(kind, from, to)
       :ask_cost(choice) => link.send("cost {1 + Int(choice) % setup.pages.size}")
       :check_cost(from, to) => {
         (one, other) = (1 + Int(from) % setup.pages.size, 1 + Int(to) % setup.pages.size)
@@ -130,6 +142,9 @@ fn check_session(take setup: Setup, expected: Expected, steps: [Step]) {
         link.connect(first_page)
       }
     }
+
+    // A later `read` would hide a page that has stalled.
+    expect link.reader.unanswered_count() > 0 or link.reader.ready_pages.last() == setup.pages.size
   }
 
   link.finish()
@@ -188,4 +203,21 @@ test "a reader that comes back with its copies after a correction is told the ex
   for (choice, answer) in answers { steps.push(:answer(choice, answer)) }
   steps.push(:check_cost(choices[3], choices[4]))
   check_session(setup_of(made_up, piece_sizes[0]), made_up.expected(), steps)
+}
+
+test "a reader that forgets held and kept pieces partway through a page gets just those again" (
+  seed: u64,
+  piece_size: SmallSize,
+  rounds: [(Kind, [u8; 3], Answer)],
+) {
+  made_up = random_book.new(seed)
+  var steps: List<Step> = [:check_cost(0, 2), :list_copies(:text, 255), :list_copies(:shape, 255)]
+  for at, (kind, choices, answer) in rounds {
+    steps.push(:forget(kind, choices[0], choices[1]))
+    steps.push(if at == 0 { :turn_to(0) } else { :answer(choices[2], answer) })
+  }
+
+  steps.push(:keep_all)
+  steps.push(:check_cost(0, 2))
+  check_session(setup_of(made_up, piece_size), made_up.expected(), steps)
 }
