@@ -57,6 +57,8 @@ def check(name, min_readers, pages, shapes=SMALL_FONT, piece_size=256):
         for reader in readers:
             assert reader.list_fingerprints("shape", [fingerprint(b"\no")]) == "1"
             reader.cost(1, len(pages))
+            reader.forget_all("text")
+            reader.forget_all("shape")
 
         # None was dropped to make room for the rest.
         for reader in readers:

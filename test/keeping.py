@@ -1,6 +1,6 @@
 #!/usr/bin/env python3
-"""Runs `keep` and `cost` through the built server, on a book with the most pages and pieces, which
-all differ."""
+"""Runs `keep`, `cost` and `forget` through the built server, on a book with the most pages and
+pieces, which all differ."""
 import os
 import pathlib
 import time
@@ -54,19 +54,27 @@ def check_a_correction(old_pages, corrected):
     assert reader.sent_in_full == cost
 
 
-def check_turns(pages):
+def ask_the_cost(_):
+    return ["cost 1"] * 100
+
+
+def forget_the_book(reader):
+    return [reader.longest_forget("text")] * 10
+
+
+def check_turns(pages, busy_lines):
     reader, *busy = readers = [Reader() for _ in range(1 + BUSY_COUNT)]
     for each in readers:
         each.open("count")
 
     for each in busy:
-        each.send("\n".join(["cost 1"] * 100))
+        each.send("\n".join(busy_lines(each)))
 
     for number in range(1, 6):
         start = time.monotonic()
         [(text, _)] = reader.read(number, number)
         seconds = time.monotonic() - start
-        print(f"a page beside {BUSY_COUNT} who ask the whole book's cost: {seconds:.2f} s")
+        print(f"a page beside {BUSY_COUNT} who {busy_lines.__name__}: {seconds:.2f} s")
         assert text == pages[number - 1] and seconds < MAX_SECONDS
 
 
@@ -75,7 +83,10 @@ def main():
     write_library(old_pages[:-1] + [corrected])
     with server(LIBRARY):
         check_a_correction(old_pages, corrected)
-        check_turns(old_pages)
+        check_turns(old_pages, ask_the_cost)
+
+    with server(LIBRARY):
+        check_turns(old_pages, forget_the_book)
 
 
 main()

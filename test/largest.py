@@ -90,6 +90,12 @@ def main():
             assert [text for text, _ in newcomer.read(1, 1)] == [FULL_PAGE]
             assert newcomer.sent_in_full == NOTHING
 
+        with timed("forgetting all of it"):
+            newcomer.forget_all("text")
+            newcomer.forget_all("shape")
+
+        assert newcomer.cost(1, 16) == cost
+
         with timed("one letter with a page of marks"):
             assert read_texts(reader, "marked", 1, 1) == [MARKED_PAGE]
             assert len(reader.held["text"]) == 2

@@ -7,6 +7,7 @@ import subprocess
 import zlib
 
 ADDRESS = ("127.0.0.1", int(os.environ["PORT"]))
+MAX_LINE_BYTES = 4096
 
 
 @contextlib.contextmanager
@@ -68,6 +69,16 @@ class Reader:
             digits.append(word)
 
         return "".join(digits)
+
+    def forget_all(self, kind):
+        self.held[kind], self.copies[kind] = {}, {}
+        self.send(self.longest_forget(kind))
+        assert self.receive() == ["ok"]
+
+    def longest_forget(self, kind):
+        """Returns a line that names every piece as often as it has room to."""
+        command, span = f"forget {kind}", f" 0-{self.piece_counts[kind] - 1}"
+        return command + span * ((MAX_LINE_BYTES - len(command)) // len(span))
 
     def cost(self, first, last):
         """Returns a count and a size for each kind."""
