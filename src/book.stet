@@ -5,7 +5,7 @@ import ./font { Font }
 import ./index { Entry, Index }
 import ./manuscript { Manuscript, PageText }
 import ./page { Page }
-import ./piece { Fingerprint, Kind, Parcel, Piece }
+import ./piece { Fingerprint, Kind, Parcel, Piece, Span, is_listed }
 import ./records { Invalid }
 import ./shapes { ShapeId }
 import ./shaping
@@ -167,6 +167,17 @@ pub spec fn Book.is_fingerprint_of(
 
 pub spec fn Book.has_fingerprint(self, kind: Kind, fingerprint: Fingerprint) -> Bool {
   any entry in @index(kind).entries { entry.fingerprint == fingerprint }
+}
+
+pub spec fn Book.has_fingerprint_in(
+  self,
+  kind: Kind,
+  spans: [Span],
+  fingerprint: Fingerprint,
+) -> Bool {
+  any number, entry in @index(kind).entries {
+    is_listed(spans, number) and entry.fingerprint == fingerprint
+  }
 }
 
 pub fn Book.has_pages(self, first: Int, last: Int) -> Bool { 1 <= first <= last <= @pages.size }

@@ -45,6 +45,14 @@ pub spec fn Delivery.keeps(self, kind: Kind, fingerprint: Fingerprint) -> Bool {
   @kept.has(@book, kind, fingerprint)
 }
 
+// As far as the server knows, the reader has this piece under neither its number nor its
+// fingerprint.
+pub spec fn Delivery.has_no_copy(self, piece: Piece) -> Bool {
+  not @ledger.holds(piece)
+    and @book.index(piece.kind).entries.get(piece.number) is some(entry)
+    and not @keeps(piece.kind, entry.fingerprint)
+}
+
 pub type Message =
   | parcel(Parcel)
   | same(Parcel)  // The reader has this payload, so only its fingerprint is sent.
@@ -127,6 +135,26 @@ pub fn Delivery.keep(edit self, kind: Kind, fingerprints: [Fingerprint]) -> List
 
 // The reader has no copy of these pieces, so they're neither held nor kept.
 pub fn Delivery.forget(edit self, kind: Kind, spans: [Span]) {
+  claim succeeds == every span in spans { span.last < @book.piece_count(kind) }
+  claim if fails { identical(self, old self) }
+
+  // Each other piece stays held, even if it has the same payload or is a component.
+  claim every piece: Piece {
+    @ledger.holds(piece)
+      == ((old @ledger).holds(piece)
+        and not (succeeds and piece.kind == kind and is_listed(spans, piece.number)))
+  }
+
+  // It withdraws their fingerprints, and no others.
+  claim every other_kind: Kind, each: Fingerprint {
+    @keeps(other_kind, each)
+      == ((old self).keeps(other_kind, each)
+        and not (succeeds and other_kind == kind and @book.has_fingerprint_in(kind, spans, each)))
+  }
+
+  claim identical(@ledger.in_flight, (old @ledger).in_flight)
+  claim @request() == (old self).request()
+
   numbers = @ledger.forget(kind, spans)
   @kept.withdraw_all(@book, kind, numbers)
 
@@ -194,6 +222,9 @@ pub fn Delivery.next_message(edit self) -> Message? {
   claim if result is some(:parcel(parcel) | :same(parcel)) {
     (result is some(:same(_))) == @keeps(parcel.piece.kind, fingerprint_of(parcel.payload))
   }
+
+  // The reader is never told to use a copy that it has thrown away.
+  claim if result is some(:same(parcel)) { not (old self).has_no_copy(parcel.piece) }
 
   claim identical(@kept, old @kept)
 

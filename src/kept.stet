@@ -54,8 +54,33 @@ pub fn Kept.withdraw(edit self, opened: Book, piece: Piece) {
 }
 
 // This withdraws the fingerprints of the pieces that have those numbers.
-pub fn Kept.withdraw_all(edit self, opened: Book, kind: Kind, forgotten: BitSet) {
-  entries = opened.index(kind).entries
-  edit numbers = @numbers(kind)
-  for number in forgotten.iter() { numbers.remove(entries[number].first_alike) }
+pub fn Kept.withdraw_all(edit self, opened: Book, kind: Kind, numbers: BitSet) {
+  proved require every number: Size {
+    if numbers.has(number) { number < opened.index(kind).entries.size }
+  }
+
+  claim every other_kind: Kind, fingerprint: Fingerprint {
+    @has(opened, other_kind, fingerprint)
+      == ((old self).has(opened, other_kind, fingerprint)
+        and not (other_kind == kind and any number, entry in opened.index(kind).entries {
+          numbers.has(number) and entry.fingerprint == fingerprint
+        }))
+  }
+
+  var next = 0
+  while numbers.first_from(next) is some(number) {
+    invariant 0 <= next <= opened.index(kind).entries.size
+    invariant every other_kind: Kind, fingerprint: Fingerprint {
+      @has(opened, other_kind, fingerprint)
+        == ((old self).has(opened, other_kind, fingerprint)
+          and not (other_kind == kind and any done, entry in opened.index(kind).entries {
+            done < next and numbers.has(done) and entry.fingerprint == fingerprint
+          }))
+    }
+
+    decreases opened.index(kind).entries.size - next
+
+    @withdraw(opened, Piece { kind, number })
+    next = number + 1
+  }
 }

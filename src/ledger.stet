@@ -107,6 +107,20 @@ pub fn Ledger.add_held(edit self, kind: Kind, spans: [Span]) fails NoSuchPiece {
 
 // Returns the numbers that the spans list. A piece that's in flight still needs its answer.
 pub fn Ledger.forget(edit self, kind: Kind, spans: [Span]) -> BitSet fails NoSuchPiece {
+  claim every piece: Piece {
+    @holds(piece)
+      == ((old self).holds(piece)
+        and not (succeeds and piece.kind == kind and is_listed(spans, piece.number)))
+  }
+
+  claim if succeeds {
+    every number: Size { result.has(number) == is_listed(spans, number) }
+  }
+
+  claim identical(@in_flight, old @in_flight)
+  claim fails == any span in spans { span.last >= @piece_count(kind) }
+  claim if fails { identical(self, old self) }
+
   var numbers = BitSet.new()
   add_all(edit numbers, if kind is :text { @text_piece_count } else { @shape_count }, spans)
   match kind {

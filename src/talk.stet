@@ -89,6 +89,15 @@ fn run_command(command: Command, shelf: Library, edit session: Delivery?) -> Rep
       and keeps_as_told(command, before, after)
   }
 
+  // The server never counts on a copy that the reader threw away, until it says that it has one.
+  claim if succeeds and (old session) is some(before) and session is some(after) {
+    every piece: Piece {
+      if forgets(command, piece) or before.has_no_copy(piece) {
+        after.has_no_copy(piece) or says_it_has(command, before, piece)
+      }
+    }
+  }
+
   // Only `cost` is answered with a cost, and that's of the pages that it names.
   claim if succeeds { (result is :cost(_, _)) == (command is :cost(_, _)) }
   claim if succeeds and command is :cost(first, last) {
@@ -153,8 +162,8 @@ spec fn refusal_for(command: Command, shelf: Library, session: Delivery?) -> Ref
   match command {
     :open(_) => :already_open
     :have(kind, version, _) if not open.book.is_current(kind, version) => :stale
-    :have(kind, _, spans) if spans.any(span => span.last >= open.book.piece_count(kind)) =>
-      :no_such_piece
+    :have(kind, _, spans) | :forget(kind, spans)
+      if spans.any(span => span.last >= open.book.piece_count(kind)) => :no_such_piece
     :read(first, last) | :cost(first, last)
       if not 1 <= first <= (last else first) <= open.book.pages.size => :no_such_page
     :answer(piece, _) if not open.ledger.in_flight.has(piece) => :not_in_flight
@@ -162,8 +171,9 @@ spec fn refusal_for(command: Command, shelf: Library, session: Delivery?) -> Ref
   }
 }
 
-// All that an accepted command does to an open book. Only `read` changes the request, only a list
-// or the right checksum makes a piece held, and only its own answer ends the wait for a piece.
+// All that an accepted command does to an open book. Only `read` changes the request, only `have`
+// or the right checksum makes a piece held, only `forget` undoes that, and only its own answer ends
+// the wait for a piece.
 spec fn obeys(command: Command, before: Delivery, after: Delivery) -> Bool {
   request: (Int, Int)? = match command {
     :read(first, last) => (first, last else before.book.pages.size)
@@ -179,22 +189,38 @@ spec fn obeys(command: Command, before: Delivery, after: Delivery) -> Bool {
       else => false
     }
 
-    after.ledger.holds(piece) == (before.ledger.holds(piece) or is_acknowledged)
+    is_still_held = before.ledger.holds(piece) and not forgets(command, piece)
+    after.ledger.holds(piece) == (is_still_held or is_acknowledged)
       and after.ledger.in_flight.get(piece) == if is_answered { none } else { sent_checksum }
   }
 }
 
-// Only `keep` makes a fingerprint kept, and only a retry or a wrong checksum withdraws one.
+// Only `keep` makes a fingerprint kept. Only `forget`, a retry or a wrong checksum withdraws one.
 spec fn keeps_as_told(command: Command, before: Delivery, after: Delivery) -> Bool {
   every kind: Kind, fingerprint: Fingerprint {
     was_kept = before.keeps(kind, fingerprint)
     after.keeps(kind, fingerprint) == match command {
       :keep(listed_kind, listed) if listed_kind == kind and listed.has(fingerprint) =>
         before.book.has_fingerprint(kind, fingerprint)
+      :forget(listed_kind, spans) if listed_kind == kind =>
+        was_kept and not before.book.has_fingerprint_in(kind, spans, fingerprint)
       :answer(piece, checksum) if checksum != before.ledger.in_flight.get(piece) =>
         was_kept and not before.book.is_fingerprint_of(piece, kind, fingerprint)
       else => was_kept
     }
+  }
+}
+
+spec fn forgets(command: Command, piece: Piece) -> Bool {
+  command is :forget(kind, spans) and piece.kind == kind and is_listed(spans, piece.number)
+}
+
+spec fn says_it_has(command: Command, open: Delivery, piece: Piece) -> Bool {
+  match command {
+    :have(kind, _, spans) => piece.kind == kind and is_listed(spans, piece.number)
+    :keep(kind, listed) => any each in listed { open.book.is_fingerprint_of(piece, kind, each) }
+    :answer(answered, some(sum)) => answered == piece and open.ledger.in_flight.get(piece) == sum
+    else => false
   }
 }
 
