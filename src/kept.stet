@@ -67,20 +67,23 @@ pub fn Kept.withdraw_all(edit self, opened: Book, kind: Kind, numbers: BitSet) {
         }))
   }
 
+  entries = opened.index(kind).entries
   var next = 0
-  while numbers.first_from(next) is some(number) {
-    invariant 0 <= next <= opened.index(kind).entries.size
+  loop {
+    invariant 0 <= next <= entries.size
     invariant every other_kind: Kind, fingerprint: Fingerprint {
       @has(opened, other_kind, fingerprint)
         == ((old self).has(opened, other_kind, fingerprint)
-          and not (other_kind == kind and any done, entry in opened.index(kind).entries {
+          and not (other_kind == kind and any done, entry in entries {
             done < next and numbers.has(done) and entry.fingerprint == fingerprint
           }))
     }
 
-    decreases opened.index(kind).entries.size - next
+    decreases entries.size - next
 
-    @withdraw(opened, Piece { kind, number })
+    // Inside a span, testing the next number is much quicker than searching for it.
+    number = if numbers.has(next) { next } else { numbers.first_from(next) else break }
+    @numbers(kind).remove(entries[number].first_alike)
     next = number + 1
   }
 }
