@@ -101,6 +101,7 @@ and its NUMBER counts from 0 within the book or the font. test/reader.py is a sm
 | `open NAME` | Replies `opened PAGES text REVISION COUNT shape EDITION COUNT`. A connection opens one book. |
 | `have shape EDITION 0-40 52 …`, `have text REVISION 0-3 …` | Counts those pieces as held, and replies `ok`. Send as many of these as it takes, before `read`. |
 | `keep KIND FINGERPRINT …` | Notes that the reader has those payloads. Replies `kept` and one word, with a digit for each: 1 if any piece of that kind in the book or its font has it, and otherwise 0. |
+| `forget KIND 0-40 52 …` | Notes that the reader has thrown those pieces away and has no copy, and replies `ok`. `cost` then counts them, and they come in full when a page needs them, even the page being read. |
 | `cost FIRST [LAST]` | Replies `cost text COUNT BYTES shape COUNT BYTES`, for the pieces that those pages need and that aren't held, on their way or kept. BYTES adds up their payloads. It changes nothing. |
 | `read FIRST [LAST]` | Sends the missing pieces of each page in turn, up to LAST or the end. A new `read` replaces the last. |
 | `ack KIND NUMBER CHECKSUM` | Counts the piece as held if the checksum is right, and otherwise does as for `retry`. |
@@ -116,7 +117,11 @@ and its NUMBER counts from 0 within the book or the font. test/reader.py is a sm
   of them add up, may come at any time, and last for the connection. They make nothing held.
 - The line `same KIND NUMBER FINGERPRINT` takes the place of a piece whose fingerprint is kept for
   that kind. The reader works out the checksum from its own copy and this number.
-- Answer every piece and every `same` with `ack` or `retry`, even after turning to another page. The
+- `forget` may come at any time after `open`. It needs at least one number, and may name a piece
+  twice, or one that isn't held. It withdraws each piece's fingerprint too, but any other piece that's
+  held stays held. A reader that finds a copy after all can list it again, by `have` or `keep`.
+- Answer every piece and every `same` with `ack` or `retry`, even after turning to another page or
+  forgetting it. Until then it's on its way, so it's neither sent again nor counted by `cost`. The
   server waits while 64 are unanswered.
 - `ready PAGE FIRST COUNT` says that the page can be drawn, from COUNT pieces of text starting at FIRST.
 - A refused command changes nothing, and gets `error` with one of `no-such-book`, `already-open`,
@@ -189,10 +194,14 @@ These are proved, for every font, book and command. The numbers are those of the
   character's shape, provided that the font can draw both pages.
 - **What's kept (9).** A piece that's due comes as a `same` exactly if its payload's fingerprint is
   kept for its kind, and all that's said above of a piece holds for a `same` too. A fingerprint that
-  a piece has is kept from when it's listed until a piece with it gets a `retry` or a wrong checksum.
-  `keep` finds exactly the fingerprints that pieces of that kind have, and changes nothing else.
+  a piece has is kept from when it's listed until a piece with it is forgotten, or gets a `retry` or
+  a wrong checksum. `keep` finds exactly the fingerprints that pieces of that kind have, and changes
+  nothing else.
 - **Cost (10).** A cost has the number and the payloads' total size of just the pieces that those
   pages need, and that aren't held, on their way or kept. Asking for it changes nothing.
+- **What's forgotten (11, 12).** A forgotten piece isn't held, and is never sent as a `same`, until the
+  reader lists it, keeps its fingerprint or acknowledges it. Every other piece that was held stays
+  held, and every other fingerprint stays kept. The pieces on their way and the pages wanted don't change.
 - **Fonts.** A font that's accepted breaks none of the three rules for rows above.
 - **Commands.** A command is refused exactly when one of the protocol's errors applies, with that
   error, and then changes nothing. Running a command and choosing the next message never panic, and
@@ -219,11 +228,11 @@ So these are only tested:
 
 The tests run generated sessions against a separately written reader, which accepts only what the
 page being read needs. The sessions use made-up fonts with every joining type, and have damaged
-pieces, stale lists, lists while pieces are on their way, kept copies, costs, reconnections and new
-editions. Other tests simulate crashes and several readers at once. The scripts in test/ need
-Python 3. They check the sample's forms against Unicode's, and run the largest font, page and book
-through the built server. They also fill it with readers, list six million fingerprints, and time one
-reader beside 100 busy ones.
+pieces, stale lists, lists while pieces are on their way, kept copies, forgotten pieces, costs,
+reconnections and new editions. Other tests simulate crashes and several readers at once. The scripts
+in test/ need Python 3. They check the sample's forms against Unicode's, and run the largest font,
+page and book through the built server. They also fill it with readers, list six million
+fingerprints, and time one reader beside 100 busy ones.
 
 Outside the code that's proved not to panic, indexes and sums are checked at run time where the
 compiler can't prove them safe.

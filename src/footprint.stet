@@ -24,7 +24,7 @@ fn of_reading(opened: Book) -> Int {
   all_shapes = opened.font.shapes.all
 
   // A byte for each piece covers three growing sets of bits: what's held, what's kept, and what the
-  // pages of a `cost` need.
+  // pages of a `cost` need or a `forget` names.
   ledger = opened.text_piece_count + all_shapes.size
   largest_shape = opened.used_shapes.map(id => all_shapes[id].payload().size).max() else 0
   shapes = bytes_per_shape * opened.used_shapes.size + copies_of_a_message * largest_shape
