@@ -167,6 +167,9 @@ and for each page about 50 bytes and 2 for each shape that it draws. All readers
 
 ## What's proved, and what's tested
 These are proved, for every font, book and command. The numbers are those of the rules in NOTES.md.
+"Held" and "kept" mean what the server has recorded from the lines that it has read so far. It believes
+a reader's lists, and a `forget` counts only from its `ok`, so a `ready` or a `same` that comes before
+that may rely on a piece that's been thrown away.
 - **Ready (1).** A page is declared ready only when the reader holds its text, each shape in it, and
   their components at every depth. A piece has the text or the shape that its number stands for, and
   no two pieces of a book share a number.
@@ -199,18 +202,19 @@ These are proved, for every font, book and command. The numbers are those of the
   nothing else.
 - **Cost (10).** A cost has the number and the payloads' total size of just the pieces that those
   pages need, and that aren't held, on their way or kept. Asking for it changes nothing.
-- **What's forgotten (11, 12).** A forgotten piece isn't held, and is never sent as a `same`, until the
-  reader lists it, keeps its fingerprint or acknowledges it. Every other piece that was held stays
-  held, and every other fingerprint stays kept. The pieces on their way and the pages wanted don't change.
+- **What's forgotten (11, 12).** A forgotten piece is neither held nor kept, so it comes in full when
+  a page needs it, unless the reader has since listed it by `have` or `keep`, or acknowledged it. One
+  that's already on its way comes again only after a `retry` or a wrong checksum. Every other held
+  piece stays held, and only the forgotten pieces' fingerprints are withdrawn.
 - **Fonts.** A font that's accepted breaks none of the three rules for rows above.
 - **Commands.** A command is refused exactly when one of the protocol's errors applies, with that
-  error, and then changes nothing. Running a command and choosing the next message never panic, and
-  always end, though that a `cost` ends is only tested, since it lets other readers have turns.
+  error, and then changes nothing. Running a command and choosing the next message never panic.
+  They always finish too, but for `cost` that's only tested.
 
 The proofs assume that memory doesn't run out, and don't cover a connection's limits on memory and
 time. They start from the parsed files and commands, and stop at the message that's encoded and
-handed to the connection. They take an accepted joining table as it's given, and treat an edition, a
-revision or a fingerprint as just a word.
+handed to the connection. They trust an accepted joining table, and Stet's tables of Unicode
+characters. They don't show that different contents get different editions, revisions or fingerprints.
 
 So these are only tested:
 - Reading the library's files, and giving each book its font.
@@ -222,8 +226,9 @@ So these are only tested:
 - That a fingerprint is the start of the SHA-256, and that the totals of a whole `read` match the
   `cost` before it. The proofs cover the cost, and each message by itself.
 - The size of pieces, and the order of a page's shapes.
-- Parsing each line and running it on its connection's state, the replies' text, how a shape's
-  payload and each message are spelled, and the socket.
+- Parsing each line, and running it on its own connection's state and no other's.
+- That each reply, such as `cost` or `kept`, reports the proved answer for what was asked. How a
+  shape's payload and each message are spelled, and the socket.
 - That busy readers don't hold up the rest, and that the server is full before its memory is.
 
 The tests run generated sessions against a separately written reader, which accepts only what the
