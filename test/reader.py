@@ -10,12 +10,20 @@ ADDRESS = ("127.0.0.1", int(os.environ["PORT"]))
 MAX_LINE_BYTES = 4096
 
 
+class NotStarted(Exception):
+    """The server exited with 1, and printed nothing."""
+
+
 @contextlib.contextmanager
-def server(library, *flags):
+def server(library, *flags, **options):
     command = [os.environ["PROGRAM"], "--listen", "%s:%d" % ADDRESS, "--library", library, *flags]
-    with subprocess.Popen(command, stdout=subprocess.PIPE) as process:
+    with subprocess.Popen(command, stdout=subprocess.PIPE, **options) as process:
         try:
-            assert process.stdout.readline().startswith(b"listening"), "the server didn't start"
+            line = process.stdout.readline()
+            if not line and process.wait() == 1:
+                raise NotStarted
+
+            assert line.startswith(b"listening"), "the server didn't start"
             yield
         finally:
             process.terminate()
@@ -93,12 +101,15 @@ class Reader:
     def read(self, first, last):
         """Returns each page's text, and the word for each of its characters."""
         self.send(f"read {first} {last}")
+        return self.receive_pages(first, last)
+
+    def receive_pages(self, first, last):
         self.sent_in_full = {"text": [0, 0], "shape": [0, 0]}
         pages = []
         while len(pages) <= last - first:
             kind, *fields = self.receive()
             if kind == "ready":
-                number, first_piece, count = map(int, fields)
+                number, first_piece, count = self.last_ready = tuple(map(int, fields))
                 assert number == first + len(pages)
                 pages.append(self.draw(range(first_piece, first_piece + count)))
             elif kind == "same":
