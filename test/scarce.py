@@ -1,0 +1,56 @@
+#!/usr/bin/env python3
+"""Searches for the least memory that the built server starts in, with libraries that are large in
+each way. At every size on the way, it has to serve all that it lets in, or else refuse to start."""
+import bisect
+import pathlib
+
+from filling import readers_served
+
+# Each library takes 20 to 30 MB, so it can't fit in the least of these, and has to in the most.
+MEGABYTES = range(16, 80)
+
+FONT = ["shape; x; ; o", "letter; 78; x"]
+
+
+def book(name, pages, font_name="plain"):
+    return {f"books/{name}.txt": f"font: {font_name}\n" + "\n---\n".join(pages) + "\n"}
+
+
+def font(name, rows):
+    return {f"fonts/{name}/joining.txt": "", f"fonts/{name}/shapes.txt": "\n".join(rows)}
+
+
+def check(name, bulk, page="x" * 2000, rows=(), piece_size=256):
+    """`bulk` has the files that fill the memory. Readers ask for `page`, in a font with `rows`."""
+    library = pathlib.Path(name)
+    for path, text in (bulk | book("b0", [page]) | font("plain", [*FONT, *rows])).items():
+        (library / path).parent.mkdir(parents=True, exist_ok=True)
+        (library / path).write_text(text, "utf-8")
+
+    def starts(megabytes):
+        return readers_served(library, megabytes, len(page) // piece_size + 1, piece_size) > 0
+
+    least = bisect.bisect_left(MEGABYTES, True, key=starts)
+    assert 0 < least < len(MEGABYTES), name
+    print(f"{name}: starts in {MEGABYTES[least]}M")
+
+
+LONG_PAGES = book("long", ["x" * 60_000] * 150)
+SHORT_PAGES = book("short", ["x"] * 200_000)
+TITLES = {f"books/title-{number}.txt": "font: plain\nx\n" for number in range(20_000)}
+LARGE_FONT = font("large", [f"shape; s{number}; ; {'o' * 60_000}" for number in range(400)])
+LARGE_FONT |= book("blank", [], "large")
+
+check("long-pages", LONG_PAGES)
+check("short-pages", SHORT_PAGES)
+check("titles", TITLES)
+check("large-font", LARGE_FONT)
+
+# In these, each reader is large too.
+PARTS = [f"part{number}" for number in range(5000)]
+PART_ROWS = [f"shape; {part}; ; o" for part in PARTS] + [f"shape; y; {' '.join(PARTS)}; o"]
+
+check("full-page", LARGE_FONT, page="x" * 65_535)
+check("one-piece", LARGE_FONT, page="x" * 65_535, piece_size=65_536)
+check("many-pieces", LARGE_FONT, page="x" * 10_000, piece_size=1)
+check("many-shapes", LARGE_FONT, page="y", rows=PART_ROWS + ["letter; 79; y"])
