@@ -9,10 +9,27 @@ connections: one that reconnects lists what it holds, and continues from there.
 
 `--piece-size N` sets how many characters go in a piece of text, which is 256 by default.
 
-The server takes as many readers as fit in half of its memory, supposing that each turns to the
-library's largest page, and tells the rest `bye full`. For each GB, that's about 1,200 readers of
-ordinary pages, or 30 at the library's limits below. The environment variable `STET_MEMORY`, as in
-`STET_MEMORY=2G`, sets the memory, which is otherwise the container's or the machine's.
+## Memory, and the number of readers
+The environment variable `STET_MEMORY`, as in `STET_MEMORY=2G`, sets the memory, which is otherwise
+the container's or the machine's. The whole library is kept there, and all readers share it. Ordinary
+books take about twice the size of their files, so 80 novels of 1.5 MB take 230 MB. Very small parts
+take more than that: about 1 KB for each title, 150 bytes for each page or shape, and 50 for each
+piece of text.
+
+Readers get what the library leaves of three quarters of the memory, and never more than half of it.
+The server takes as many as fit there, and tells the rest `bye full`. If not even one fits, it says
+so, and exits with 1. It supposes that each reader turns to the library's largest page, and asks for
+`books`. So each counts for 256 KB, plus about 50 bytes for each character of that page, 64 for each
+shape that its book uses, and 120 for each title in the library.
+
+| The library | Memory | Readers, roughly |
+|-|-|-|
+| A few novels, with pages of 2,000 characters | `256M` | 360 |
+| 40 novels | `256M` | 210 |
+| 80 novels | `256M` | none, so it doesn't start |
+| Up to 80 novels | `1G` | 1,400 |
+| A few novels, and 10,000 very short books | `1G` | 335 |
+| A page, a book and a font at the limits below | `1G` | 30 |
 
 Once the server is three quarters full, one Internet address (for IPv6, one /48) gets no more places
 if it holds half of them, and the last eighth is for addresses that hold fewer than eight. An address
@@ -162,8 +179,6 @@ whether or not a book has their characters:
   pair with a third letter.
 
 A font may have 65,536 shapes, and a book 1,048,576 pieces of text. An outline or a page may have 64 KiB.
-So that `keep` and `cost` are quick, the loaded library takes up to about 50 bytes more for each piece,
-and for each page about 50 bytes and 2 for each shape that it draws. All readers share that.
 
 ## What's proved, and what's tested
 These are proved, for every font, book and command. The numbers are those of the rules in NOTES.md.
@@ -236,8 +251,8 @@ page being read needs. The sessions use made-up fonts with every joining type, a
 pieces, stale lists, lists while pieces are on their way, kept copies, forgotten pieces, costs,
 reconnections and new editions. Other tests simulate crashes and several readers at once. The scripts
 in test/ need Python 3. They check the sample's forms against Unicode's, and run the largest font,
-page and book through the built server. They also fill it with readers, list six million
-fingerprints, and time one reader beside 100 busy ones.
+page and book through the built server. They also fill it with readers, beside small libraries and
+ones that barely fit, list six million fingerprints, and time one reader beside 100 busy ones.
 
 Outside the code that's proved not to panic, indexes and sums are checked at run time where the
 compiler can't prove them safe.

@@ -7,13 +7,16 @@ import ./protocol
 const base_bytes = 256 << 10
 
 // These allow for two pages, since a reader's page is kept until the next has been shaped.
-// test/crowded.py checks that they're enough.
+// test/crowded.py and test/scarce.py check that they're enough.
 const bytes_per_character = 48
 const bytes_per_text_piece = 112
 const bytes_per_shape = 64
 
 // A message is built, encoded and buffered.
 const copies_of_a_message = 3
+
+// This is for each character or shape, and is freed before the next reader's turn.
+const working_bytes = 96
 
 pub fn of_connection(shelf: Library) -> Int {
   largest_book = shelf.books.map((_, each) => of_reading(each)).max() else 0
@@ -40,4 +43,15 @@ fn of_largest_text(opened: Book) -> Int {
   }
 
   largest
+}
+
+// What shaping a page or building a payload takes, on top of the connection's own memory. Readers
+// take turns, so only one needs it at a time.
+pub fn of_a_turn(shelf: Library) -> Int {
+  shelf.books.map((_, each) => of_a_turn_in(each)).max() else 0
+}
+
+fn of_a_turn_in(opened: Book) -> Int {
+  most_characters = opened.pages.map(page => page.text.char_count()).max() else 0
+  working_bytes * (most_characters + opened.used_shapes.size)
 }

@@ -1,6 +1,7 @@
 // Loads the publisher's folder. That happens once, at the start, and nothing changes it afterward.
 import io
 import ./book { Book }
+import ./capacity
 import ./cutting { PieceSize }
 import ./font { Font }
 import ./joining
@@ -35,6 +36,7 @@ pub fn load(folder: Path, piece_size: PieceSize) -> Library {
     typeface = fonts[source.font_name]
     loaded = book.new(source, typeface, piece_size) catch invalid { fail bad_file(path, invalid) }
     books[name] = Frozen.of(loaded)
+    capacity.check_while_loading()
   }
 
   Library { books }

@@ -2,6 +2,7 @@
 import net
 import tasks
 import server/listener
+import ./capacity
 import ./costing
 import ./delivery { Delivery }
 import ./footprint
@@ -11,7 +12,7 @@ import ./piece { Fingerprint, Kind, Piece, is_listed }
 import ./protocol { Command, Refusal }
 
 pub fn options(shelf: Library) -> listener.Options {
-  listener.Options {
+  var chosen = listener.Options {
     shutdown_timeout: 4s,
     files_per_connection: 0,
     memory_per_connection: footprint.of_connection(shelf),
@@ -22,6 +23,13 @@ pub fn options(shelf: Library) -> listener.Options {
     // Readers take turns. In the listener's queue, one could wait 100 ms for each that's busy.
     queues_new_callers: false,
   }
+
+  // The listener would give readers half of the memory, however much of it the library has taken.
+  if capacity.max_readers(chosen.memory_per_connection, footprint.of_a_turn(shelf)) is some(count) {
+    chosen.max_connections = min(count, chosen.effective_max_connections())
+  }
+
+  chosen
 }
 
 pub fn handle_connection(edit connection: listener.Connection, shelf: Library) {

@@ -37,7 +37,7 @@ def check(name, bulk, page="x" * 2000, rows=(), piece_size=256):
 
 LONG_PAGES = book("long", ["x" * 60_000] * 150)
 SHORT_PAGES = book("short", ["x"] * 200_000)
-TITLES = {f"books/title-{number}.txt": "font: plain\nx\n" for number in range(20_000)}
+TITLES = {f"books/title-{number}.txt": "font: plain\nx\n" for number in range(30_000)}
 LARGE_FONT = font("large", [f"shape; s{number}; ; {'o' * 60_000}" for number in range(400)])
 LARGE_FONT |= book("blank", [], "large")
 
@@ -54,3 +54,7 @@ check("full-page", LARGE_FONT, page="x" * 65_535)
 check("one-piece", LARGE_FONT, page="x" * 65_535, piece_size=65_536)
 check("many-pieces", LARGE_FONT, page="x" * 10_000, piece_size=1)
 check("many-shapes", LARGE_FONT, page="y", rows=PART_ROWS + ["letter; 79; y"])
+
+# Loading stops when the memory is full, so the reason given isn't this later book.
+pathlib.Path("large-font/books/wrong.txt").write_text("no font")
+assert readers_served("large-font", MEGABYTES[0], piece_count=8) == 0
