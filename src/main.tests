@@ -669,3 +669,32 @@ test "`forget` withdraws a fingerprint from each piece that has it, and those he
     expect ask("ack text 1 17d28719") == ["ready 2 1 1", "same text 2 {first_text}"]
   })
 }
+
+// The sample's font, with a shape for `!` that has these components.
+fn shapes_with(components: Str) -> Text {
+  sample_shapes + "shape; x; {components}; use 0, use 1, use 2\nletter; 0021; x"
+}
+
+test "a shape lists a component as often as its row does, and the component is sent once"
+    with scenarios {
+  (components, header, listed) = each(
+    ("dot dot hamza", "shape 162 25 9006d3f3", "0 0 7"),
+    ("dot hamza dot", "shape 162 25 8f58cd05", "0 7 0"),
+  )
+  with_library(false, () => {
+    open_nile(book: "font: naskh\n!\n", shapes: shapes_with(components))
+    expect send("b", "open nile\nread 1\n").ends_with("{header}\n{listed}\nuse 0, use 1, use 2\n")
+    expect ask("cost 1") == ["cost text 1 8 shape 3 65"]
+    expect pieces_in(send("a", "read 1\n")) == ["text 0", "shape 0", "shape 7", "shape 162"]
+  })
+}
+
+test "moving a repeated component makes another edition" with scenarios {
+  with_library(false, () => {
+    open_nile(shapes: shapes_with("dot dot hamza"))
+    before = send("b", "open nile\n")
+    close("a")
+    open_nile(shapes: shapes_with("dot hamza dot"))
+    expect ask("have shape {before.words().list()[6]} 162") == ["error stale"]
+  })
+}
