@@ -90,6 +90,11 @@ fn Draft.id_of(self, record: Record, name: Str) -> ShapeId fails Invalid {
 }
 
 fn Draft.add_shape(edit self, record: Record, name: Str, components: Str, outline: Str) {
+  // The shape has just the components that its row names, in that order.
+  claim if succeeds {
+    @shapes.all[@ids[name]].components == components.words().list().map(each => (old @ids)[each])
+  }
+
   if name.words().count() != 1 { fail record.invalid("a shape's name has to be one word") }
   if @ids.has(name) { fail record.invalid("there's already a shape called {name}") }
   if @ids.size == max_shapes {

@@ -21,7 +21,7 @@ fn Expected.needed_shapes(self, page_number: Int) -> Set<Int> {
 
 fn ExpectedShape.payload(self) -> Text {
   var words = List<Text>()
-  for number in @components { words.push_unique("{number}") }
+  for number in @components { words.push("{number}") }
   words.join(" ") + "\n" + @outline
 }
 

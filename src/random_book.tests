@@ -35,8 +35,9 @@ pub fn new(seed: u64) -> RandomBook {
 
   rng.shuffle(edit names)
   for name in names {
-    components = List.filled_by(rng.below(3), _ => rng.below(book.shapes.size))
-    book.add_shape(name, components)
+    // With so few to pick from, a shape often uses one twice.
+    parts = List.filled_by(2, _ => rng.below(book.shapes.size))
+    book.add_shape(name, List.filled_by(rng.below(5), _ => pick(edit rng, parts)))
   }
 
   book.pages = List.filled_by(3, _ => random_page(edit rng))
