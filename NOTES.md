@@ -21,6 +21,7 @@ None.
 11. What I've forgotten comes in full when I next need it, unless I've since said that I have it.
 12. Forgetting some pieces never makes the server send me others that I still hold.
 13. However large the library is, the server is full before its memory is.
+14. A shape reaches me with just the components that its row names, in that order.
 
 ## Other rules
 - Anyone who connects may read any book. A book names its font, and a reader can't choose another.

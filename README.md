@@ -126,7 +126,8 @@ and its NUMBER counts from 0 within the book or the font. test/reader.py is a sm
 
 - A piece is the line `KIND NUMBER SIZE CHECKSUM`, SIZE bytes of payload, and a newline. The checksum
   is the CRC-32, in hex, of `KIND NUMBER`, a newline and the payload.
-- A shape's payload is a line with its components' numbers, and then its outline.
+- A shape's payload is a line with its components' numbers, and then its outline. They're listed as
+  its row names them, in order and with repeats, though each is sent once and `cost` counts it once.
 - A text's payload is a line with a word for each character, and then the characters in UTF-8. A
   word is the number of the shape to draw, `+` if the character is merged into the letter before
   it, or `-` if it's invisible. So a reader never works out a form itself.
@@ -179,6 +180,7 @@ whether or not a book has their characters:
   pair with a third letter.
 
 A font may have 65,536 shapes, and a book 1,048,576 pieces of text. An outline or a page may have 64 KiB.
+A `shape` row may name 65,536 components, counting repeats.
 
 ## What's proved, and what's tested
 These are proved, for every font, book and command. The numbers are those of the rules in NOTES.md.

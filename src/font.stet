@@ -9,6 +9,7 @@ import ./shapes { Shape, ShapeId, Shapes }
 
 // These limit a connection's memory. OpenType can't number more shapes than this either.
 pub const max_shapes = 65_536
+pub const max_components = 65_536
 pub const max_outline_bytes = 64 << 10
 
 pub type Letters = Map<(Char, Form), ShapeId>
@@ -105,11 +106,15 @@ fn Draft.add_shape(edit self, record: Record, name: Str, components: Str, outlin
     fail record.invalid("an outline can't have over {max_outline_bytes} bytes")
   }
 
-  // A shape may draw a component twice, but it only needs to be sent one copy.
-  ids = Set.of(components.words().map(component => @id_of(record, component)))
+  names = components.words().list()
+  if names.size > max_components {
+    fail record.invalid("a shape can't have over {max_components} components, counting repeats")
+  }
+
+  ids = names.map(component => @id_of(record, component))
 
   // allow(slow-guard): it passes once over this row's components, when the font is loaded.
-  @ids[name] = @shapes.add(Shape { components: ids.keys(), outline })
+  @ids[name] = @shapes.add(Shape { components: ids, outline })
 }
 
 // `names` are in the order of Form's cases. A form that the letter lacks is empty or left off.

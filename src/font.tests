@@ -6,7 +6,7 @@ fn parse_shapes(file: Str, joining_file: Str = "") -> Font {
 
 test "shapes are numbered in the order of their rows" {
   tiny = tiny_font.new()
-  expect tiny.shapes.all[1] == Shape { components: [0], outline: "o1" }
+  expect tiny.shapes.all[1] == Shape { components: [0, 0], outline: "o1" }
   expect tiny.shapes.all[9].payload() == "2 1\no9"
   expect Form.all.map(form => tiny.letters.get(('ب', form))) == [5, 6, 7, 8]
   expect Form.all.map(form => tiny.letters.get(('ا', form))) == [13, 14, none, none]
@@ -109,6 +109,11 @@ test "a merge is accepted exactly if both shapes are given to characters that ar
     expect parse_shapes(file, joining_file) fails e
       and unusable.any(name => "{e}".starts_with("line {line}: the shape {name} "))
   }
+}
+
+test "a row may name as many components as the limit" {
+  full = parse_shapes("shape; a; ; 1\nshape; b; {"a ".repeat(65_536)}; 2")
+  expect full.shapes.all[1].payload() == "0 ".repeat(65_535) + "0\n2"
 }
 
 test "a font may have as many shapes as the limit, and no more" {

@@ -15,7 +15,7 @@ const bytes_per_shape = 64
 // A message is built, encoded and buffered.
 const copies_of_a_message = 3
 
-// This is for each character or shape, and is freed before the next reader's turn.
+// This is for each character, shape or component, and is freed before the next reader's turn.
 const working_bytes = 96
 
 pub fn of_connection(shelf: Library) -> Int {
@@ -53,5 +53,7 @@ pub fn of_a_turn(shelf: Library) -> Int {
 
 fn of_a_turn_in(opened: Book) -> Int {
   most_characters = opened.pages.map(page => page.text.char_count()).max() else 0
-  working_bytes * (most_characters + opened.used_shapes.size)
+  all_shapes = opened.font.shapes.all
+  most_components = opened.used_shapes.map(id => all_shapes[id].components.size).max() else 0
+  working_bytes * max(most_characters + opened.used_shapes.size, most_components)
 }

@@ -18,7 +18,7 @@ const files: List<(Text, Text)> = [
 
 // Readers keep these between connections, so a new release mustn't change how they're worked out.
 const revision = "5901c15e71bfe41b"
-const edition = "d560a2bedbd20e6f"
+const edition = "f4ebc3f0c02a95b4"
 
 fn with_library(autostart: Bool, scenario: fn()) {
   scenarios.run(
@@ -686,6 +686,14 @@ test "a shape lists a component as often as its row does, and the component is s
     expect send("b", "open nile\nread 1\n").ends_with("{header}\n{listed}\nuse 0, use 1, use 2\n")
     expect ask("cost 1") == ["cost text 1 8 shape 3 65"]
     expect pieces_in(send("a", "read 1\n")) == ["text 0", "shape 0", "shape 7", "shape 162"]
+  })
+}
+
+test "a row with over 65,536 components stops the server, though they're all the same"
+    with scenarios {
+  with_library(false, () => {
+    write_sample(shapes: "shape; x; {"dot ".repeat(65_537)}; o")
+    expect_no_start("naskh/shapes.txt", "line 237: a shape can't have over 65536 components")
   })
 }
 

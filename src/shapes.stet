@@ -3,7 +3,8 @@
 // A shape's position in its font, from 0.
 pub type ShapeId = Size
 
-// The server passes `outline` on without looking inside it.
+// The server passes `outline` on without looking inside it. It names components by their positions
+// in the list, so their order and their repeats matter.
 pub data Shape { components: List<ShapeId>, outline: Text }
 
 // What a reader is sent for a shape: a line that lists its components, and then its outline.

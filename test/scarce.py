@@ -54,6 +54,7 @@ check("full-page", LARGE_FONT, page="x" * 65_535)
 check("one-piece", LARGE_FONT, page="x" * 65_535, piece_size=65_536)
 check("many-pieces", LARGE_FONT, page="x" * 10_000, piece_size=1)
 check("many-shapes", LARGE_FONT, page="y", rows=PART_ROWS + ["letter; 79; y"])
+check("many-repeats", LARGE_FONT, page="y", rows=[f"shape; y; {'x ' * 65_536}; o", "letter; 79; y"])
 
 # Loading stops when the memory is full, so the reason given isn't this later book.
 pathlib.Path("large-font/books/wrong.txt").write_text("no font")
