@@ -706,3 +706,31 @@ test "moving a repeated component makes another edition" with scenarios {
     expect ask("have shape {before.words().list()[6]} 162") == ["error stale"]
   })
 }
+
+const hyphen_rows = "shape; hyphen; ; o\nletter; 002D; hyphen"
+
+test "an invisible character doesn't hide a page break, and isn't sent" with scenarios {
+  middle = each("\u{200f}---", "---\u{200f}", "-\u{61c}--", "\u{202b}--- \u{202c}")
+  shapes = sample_shapes + each(hyphen_rows, "")
+  with_library(false, () => {
+    open_nile(book: "font: naskh\nلا\n---\nلا\n", shapes: shapes)
+    plain = send("b", "open nile\nread 1\nread 2\n")
+    expect plain.starts_with("opened 2 ") and plain.count("\n139 + -\nلا\n\n") == 2
+
+    close("a")
+    open_nile(book: "font: naskh\nلا\n{middle}\nلا\n", shapes: shapes)
+    expect send("c", "open nile\nread 1\nread 2\n") == plain
+  })
+}
+
+test "a line that isn't a page break keeps its invisible characters" with scenarios {
+  (middle, words) = each(
+    ("\u{200f}--", "- 162 162"),
+    ("----", "162 162 162 162"),
+    ("---\u{64e}", "162 162 162 150"),
+  )
+  with_library(false, () => {
+    write_sample(shapes: hyphen_rows)
+    expect words_sent_for("لا\n{middle}\nلا") == "139 + - {words} - 139 + -"
+  })
+}
