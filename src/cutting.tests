@@ -1,4 +1,5 @@
 import ./font
+import ./properties { chars_with }
 import ./tiny_font
 
 fn payloads(text: Str, size: PieceSize) -> List<Text> {
@@ -48,18 +49,6 @@ test "a vowel that Unicode calls a letter stays with the letter that it's writte
   // The small waw, the small yeh, and the presentation form of a shadda with a fatha.
   vowel = each("\u{6e5}", "\u{6e6}", "\u{fc60}")
   expect smallest_pieces("له{vowel} ") == ["ل", "ه{vowel}", " "]
-}
-
-fn chars_with(property: Str) -> List<Char> {
-  ranges = unicode.property_ranges(property) else panic("Unicode has this property")
-  var chars = List<Char>()
-  for span in ranges.chunks(2) {
-    for code in span[0]..=span[1] {
-      chars.push(Char.of(u32(code)) else panic("it's a character"))
-    }
-  }
-
-  chars
 }
 
 test "every Arabic diacritic stays with its letter, however it's encoded" {
