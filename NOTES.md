@@ -50,6 +50,8 @@ None.
   with its marks, is. Tatweels and invisible characters stay with the character before them too.
 - The Quran's small waw and yehs, and the presentation forms of vowel marks, stay with the letter
   before them. Letters don't join across them, since Unicode calls them letters.
+- The white space around a page break is any that Unicode lists, including a no-break space. Every
+  other line keeps its invisible characters.
 - Letters don't join across lines or pages. Each line of a page is sent with one newline at its end.
 - A character that the joining table leaves out gets Unicode's default: marks and format characters
   are skipped over, U+200D joins, and U+200C and the rest don't.

@@ -153,7 +153,8 @@ and its NUMBER counts from 0 within the book or the font. test/reader.py is a sm
 The folder is read once, at the start. If a file is wrong, the server says where, and doesn't start.
 
 - **books/NAME.txt** begins with the line `font: FONT`. A line of `---` goes between two pages, so
-  one at the end of the file adds a blank page.
+  one at the end of the file adds a blank page. That line isn't sent. It may have white space at
+  either end, and default-ignorable characters, such as a right-to-left mark, anywhere.
 - **fonts/FONT/joining.txt** is in the format of Unicode's ArabicShaping.txt.
 - **fonts/FONT/shapes.txt** has the rows below, and comment lines that begin with `#`. A row may only
   name shapes from the rows above it. An outline is any text without a semicolon.

@@ -1,11 +1,10 @@
 // A book's file: a line that names its font, and then its pages, with `---` on a line between each
 // page and the next.
+import unicode
 import ./records { Invalid }
 
 // A connection holds one shaped page at a time, so this limits its memory.
 pub const max_page_bytes = 64 << 10
-
-const page_break = "---"
 
 pub data Manuscript { font_name: Text, pages: List<PageText> }
 
@@ -20,7 +19,7 @@ pub fn parse(file: Str) -> Manuscript fails Invalid {
   var pages = List<PageText>(), page = PageText { first_line: 2 }
   for at in 1..lines.size {
     line = at + 1
-    if lines[at].trim() == page_break {
+    if is_page_break(lines[at]) {
       pages.push(replace(edit page, PageText { first_line: line + 1 }))
       continue
     }
@@ -33,4 +32,11 @@ pub fn parse(file: Str) -> Manuscript fails Invalid {
 
   pages.push(page)
   Manuscript { font_name: font_name.trim(), pages }
+}
+
+// It goes by what the publisher sees, since an editor may add a direction mark unasked.
+fn is_page_break(line: Str) -> Bool {
+  if not line.has('-') { return false }  // This spares most lines the copying below.
+  visible = line.char_list().filter(char => not unicode.is_default_ignorable(char))
+  unicode.trim(Text.from_chars(visible)) == "---"
 }
