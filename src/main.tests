@@ -734,3 +734,34 @@ test "a line that isn't a page break keeps its invisible characters" with scenar
     expect words_sent_for("لا\n{middle}\nلا") == "139 + - {words} - 139 + -"
   })
 }
+
+// The ten signs that go before a number.
+const signs = "\u{600}\u{601}\u{602}\u{603}\u{604}\u{605}\u{6dd}\u{890}\u{891}\u{8e2}"
+
+// The sign gets shape 162, and each kind of digit 1 gets 163.
+fn rows_for(sign: Char) -> Text {
+  """
+    shape; sign; ; o
+    shape; one; ; o
+    letter; {Int(sign).hex(4)}; sign
+    letter; 0661; one
+    letter; 06F1; one
+    letter; 0031; one
+    """
+}
+
+test "letters don't join or merge across a number's sign that has no joining row" with scenarios {
+  sign = each(signs.char_list())
+  (page, words) = each(("ب{sign}ب", "81 162 81 -"), ("\u{644}{sign}\u{627}", "57 162 11 -"))
+  with_library(false, () => {
+    write_sample(shapes: rows_for(sign))
+    expect words_sent_for(page) == words
+  })
+}
+
+test "a joining row for a number's sign is believed" with scenarios {
+  with_library(false, () => {
+    write_sample(shapes: rows_for('\u{6dd}'), joining: "06DD; N; T; G")
+    expect words_sent_for("ب\u{6dd}ب") == "83 162 82 -"
+  })
+}
