@@ -122,6 +122,11 @@ pub fn JoiningTable.type_of(self, char: Char) -> JoiningType {
     }
   }
 
+  // Nor do they join across anything else that can be seen in the Arabic blocks, apart from a mark.
+  claim if not @types.has(char) and is_in_arabic_block(char) {
+    (result is :transparent) == (is_vowel_mark(char) or unicode.is_default_ignorable(char))
+  }
+
   if @types.get(char) is some(listed) { return listed }
   if char == zero_width_joiner { return :join_causing }
   if char == zero_width_non_joiner { return :non_joining }
