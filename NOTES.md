@@ -54,7 +54,7 @@ None.
   other line keeps its invisible characters.
 - Letters don't join across lines or pages. Each line of a page is sent with one newline at its end.
 - A character that the joining table leaves out gets Unicode's default: marks and format characters
-  are skipped over, U+200D joins, and U+200C and the rest don't.
+  are skipped over, U+200D joins, and U+200C, the ten signs that go before a number, and the rest don't.
 - A pair merges across vowel marks, but not across U+200C or U+200D. A letter merges at most once,
   and the earlier pair wins. A space or punctuation can be half of a pair, if a `merge` row says so.
 - A mark from outside the Arabic blocks stays with its letter, whatever the joining table says.

@@ -155,7 +155,9 @@ The folder is read once, at the start. If a file is wrong, the server says where
 - **books/NAME.txt** begins with the line `font: FONT`. A line of `---` goes between two pages, so
   one at the end of the file adds a blank page. That line isn't sent. It may have white space at
   either end, and default-ignorable characters, such as a right-to-left mark, anywhere.
-- **fonts/FONT/joining.txt** is in the format of Unicode's ArabicShaping.txt.
+- **fonts/FONT/joining.txt** is in the format of Unicode's ArabicShaping.txt. Ten signs go before a
+  number: U+0600 to U+0605, U+06DD (the end of an ayah), U+0890, U+0891 and U+08E2. One that has no
+  row has the type U, as in Unicode's own table.
 - **fonts/FONT/shapes.txt** has the rows below, and comment lines that begin with `#`. A row may only
   name shapes from the rows above it. An outline is any text without a semicolon.
 

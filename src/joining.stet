@@ -74,6 +74,12 @@ fn is_in_arabic_block(char: Char) -> Bool {
   }
 }
 
+// These signs, such as the end of an ayah, enclose or span the digits after them. They're format
+// characters, but they're drawn, and Unicode's own table gives them the type U.
+pub fn goes_before_number(char: Char) -> Bool {
+  char is '\u{600}'..='\u{605}' | '\u{6dd}' | '\u{890}' | '\u{891}' | '\u{8e2}'
+}
+
 // Every combining mark in Unicode's Arabic blocks. They're written out, so that the claims don't
 // rest on the joining table, or on the categories that the code looks up.
 pub spec fn is_vowel_mark(char: Char) -> Bool {
@@ -129,7 +135,7 @@ pub fn JoiningTable.type_of(self, char: Char) -> JoiningType {
 
   if @types.get(char) is some(listed) { return listed }
   if char == zero_width_joiner { return :join_causing }
-  if char == zero_width_non_joiner { return :non_joining }
+  if char == zero_width_non_joiner or goes_before_number(char) { return :non_joining }
   match unicode.category(char) {
     :nonspacing_mark | :enclosing_mark | :format => :transparent
     else => :non_joining
