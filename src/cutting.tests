@@ -76,6 +76,12 @@ test "another script's mark stays with its letter even if the joining table is w
   expect smallest_pieces("e\u{301}s", "0301; ACUTE; U; None") == ["e\u{301}", "s"]
 }
 
+test "a sign keeps a number that fills a page, and such digits alone are cut" {
+  digits = "1".repeat(60_000)
+  expect smallest_pieces("\u{6dd}{digits}\n").map(piece => piece.char_count()) == [60_001, 1]
+  expect smallest_pieces(digits).size == 60_000
+}
+
 table Key | char: Char {
   alef    | 'ا'
   beh     | 'ب'

@@ -270,17 +270,19 @@ fn write_sample(shapes: Str = "", joining: Str = "") {
 }
 
 // Starts the server, and returns the words that it sends for a page in the sample's font.
-fn words_sent_for(page: Str) -> Text {
+fn words_sent_for(page: Str) -> Text { words_by_piece(page, 2).join(" ") }
+
+fn words_by_piece(page: Str, piece_size: Int) -> List<Text> {
   write_file("library/books/page.txt", "font: naskh\n{page}")
-  start([])
+  start(["--listen", "127.0.0.1:8090", "--library", "library", "--piece-size", "{piece_size}"])
   reply = send("a", "open page\nread 1\n")
   lines = reply.lines()
-  var words = List<Str>()
+  var words = List<Text>()
   for at, line in lines {
     if line.starts_with("text ") { words.push(lines[at + 1]) }
   }
 
-  words.join(" ")
+  words
 }
 
 const veh_rows = """
@@ -763,5 +765,30 @@ test "a joining row for a number's sign is believed" with scenarios {
   with_library(false, () => {
     write_sample(shapes: rows_for('\u{6dd}'), joining: "06DD; N; T; G")
     expect words_sent_for("ب\u{6dd}ب") == "83 162 82 -"
+  })
+}
+
+// The words of each piece of a one-line page, in the font with an end-of-ayah sign.
+fn pieces_sent_for(line: Str, piece_size: Int, joining: Str = "") -> List<Text> {
+  write_sample(shapes: rows_for('\u{6dd}'), joining: joining)
+  words_by_piece(line, piece_size)
+}
+
+test "a piece ends earlier to keep an end-of-ayah sign with its number" with scenarios {
+  joining = each("", "06DD; N; U; G")
+  with_library(false, () => {
+    expect pieces_sent_for("لا ".repeat(85) + "\u{6dd}\u{661}", 256, joining)
+      == ["139 + 156 ".repeat(85).trim(), "162 163 -"]
+  })
+}
+
+test "a sign and its number may be longer than a piece, and other digits are cut" with scenarios {
+  line = "\u{628} \u{6dd}\u{661}\u{6f1}1 \u{661}\u{661}"
+  (joining, pieces) = each(
+    ("", "81, 156, 162 163 163 163, 156, 163, 163, -"),
+    ("06DD; N; T; G", "81, 156 162 163 163 163, 156, 163, 163, -"),
+  )
+  with_library(false, () => {
+    expect pieces_sent_for(line, 1, joining).join(", ") == pieces
   })
 }
