@@ -213,6 +213,9 @@ pub fn Book.page(self, number: Int) -> Page {
   claim cutting.keeps_marks(result.text)
   claim every piece in result.text { shaping.has_whole_pairs(piece.glyphs) }
 
+  // Nor does one separate a sign from its number.
+  claim cutting.keeps_numbers(result.text)
+
   stored = @pages[number - 1]
   text = pieces_of(@font, stored.text, @piece_size) catch _ {
     panic("every page was shaped when the book was loaded")

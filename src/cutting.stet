@@ -84,6 +84,26 @@ spec fn can_own_marks(char: Char) -> Bool {
   not is_vowel_mark(char) and char != '\u{640}' and not unicode.is_default_ignorable(char)
 }
 
+// No piece takes a digit from the sign that encloses or spans it.
+pub spec fn keeps_numbers(pieces: [TextPiece]) -> Bool {
+  every at in 1..pieces.size {
+    pieces[at].glyphs.first() is some(glyph)
+      and not (is_digit(glyph.char) and awaits_digits(pieces[at - 1].glyphs))
+  }
+}
+
+// They end with a sign, and as much of its number as has come so far.
+spec fn awaits_digits(glyphs: [Glyph]) -> Bool {
+  any sign in 0..glyphs.size {
+    joining.goes_before_number(glyphs[sign].char)
+      and every later in sign + 1..glyphs.size { is_digit(glyphs[later].char) }
+  }
+}
+
+fn is_digit(char: Char) -> Bool {
+  char is '0'..='9' | '\u{660}'..='\u{669}' | '\u{6f0}'..='\u{6f9}'
+}
+
 pub spec fn joined(pieces: [TextPiece]) -> [Glyph] {
   claim every piece in pieces {
     every glyph in piece.glyphs { result.has(glyph) }
@@ -100,6 +120,7 @@ pub fn cut(glyphs: [Glyph], size: PieceSize) -> List<TextPiece> {
   claim every piece in result { not piece.glyphs.is_empty() }
   claim every at in 1..result.size { not stays_with_previous(result[at].glyphs[0]) }
   claim keeps_marks(result)
+  claim keeps_numbers(result)
 
   // A pair's two letters, and the marks between them, are in one piece.
   claim every at in 1..result.size { result[at].glyphs[0].drawing is not :second_of_pair }

@@ -25,12 +25,15 @@ test "a mark that follows a joiner stays with its letter" {
   expect payloads("ب\u{200c}\u{64e}", 1) == ["5 - 21\nب\u{200c}\u{64e}"]
 }
 
-// The characters of each piece, when `text` is cut as finely as it can be. One shape draws them
-// all.
 fn smallest_pieces(text: Str, joining_file: Str = "") -> List<Text> {
+  cut_text(text, joining_file, 1)
+}
+
+// Returns the characters of each piece. One shape draws them all.
+fn cut_text(text: Str, joining_file: Str, size: PieceSize) -> List<Text> {
   rows = Set.of(text.char_list()).map(char => "\nletter; {Int(char).hex(4)}; dot")
   typeface = font.parse(joining.parse(joining_file), "shape; dot; ; o" + rows.join(""))
-  pieces = cut(shaping.shape_page(typeface, text.char_list()), 1)
+  pieces = cut(shaping.shape_page(typeface, text.char_list()), size)
   pieces.map(piece => piece.glyphs.map(glyph => "{glyph.char}").join(""))
 }
 
@@ -80,6 +83,48 @@ test "a sign keeps a number that fills a page, and such digits alone are cut" {
   digits = "1".repeat(60_000)
   expect smallest_pieces("\u{6dd}{digits}\n").map(piece => piece.char_count()) == [60_001, 1]
   expect smallest_pieces(digits).size == 60_000
+}
+
+test "just the ten signs keep a number, and just the three kinds of digit make one" {
+  signs = "\u{600}\u{601}\u{602}\u{603}\u{604}\u{605}\u{6dd}\u{890}\u{891}\u{8e2}"
+  digits = "0123456789٠١٢٣٤٥٦٧٨٩۰۱۲۳۴۵۶۷۸۹"
+  expect chars_with("Format").filter(char => smallest_pieces("{char}1").size == 1)
+    == signs.char_list()
+
+  candidates = chars_with("Number") + chars_with("Punctuation") + ['\u{6ef}', '\u{6fa}']
+  expect candidates.filter(char => smallest_pieces("\u{6dd}{char}").size == 1) == digits.char_list()
+}
+
+// Each part has to stay whole, and a cut may come between any two.
+table Phrase       | parts: Str {
+  letter           | "ب"
+  bare_number      | "،|1|١|۱"
+  bare_sign        | "\u{6dd}"
+  short_number     | "\u{6dd}١"
+  long_number      | "\u{6dd}1١۱1"
+  spaced_number    | "\u{6dd}| |1"
+  marked_number    | "\u{6dd}1\u{64e}|1"
+  separated_number | "\u{6dd}\u{200f}|1"
+}
+
+test "each piece has as many whole numbers as fit, whatever the sign's joining type" (
+  phrases: [Phrase],
+  size: SmallSize,
+  joining_type: joining.JoiningType,
+) {
+  var text = phrases.map(phrase => phrase.parts).join("|")
+  if joining_type is :transparent { text = text.replace("|\u{6dd}", "\u{6dd}") }
+
+  var expected = List<Text>()
+  for part in text.split('|') {
+    if expected.last() is some(last) and last.char_count() + part.char_count() <= size {
+      expected[expected.size - 1].add(part)
+    } else if not part.is_empty() {
+      expected.push(part)
+    }
+  }
+
+  expect cut_text(text.replace("|", ""), "06DD; N; {joining_type.code}; G", size) == expected
 }
 
 table Key | char: Char {

@@ -5,6 +5,7 @@ import ./model { Expected, ExpectedPage, ExpectedShape }
 
 const letters: List<Char> = ['ا', 'ب', 'ل', 'ـ']
 const marks: List<Char> = ['\u{64e}', '\u{653}', '\u{6d6}']
+const non_letters: List<Char> = [' ', '\u{6dd}', '\u{661}']  // They have no joining rows.
 const joiner: Char = '\u{200d}'
 const non_joiner: Char = '\u{200c}'
 const right_to_left_mark: Char = '\u{200f}'
@@ -28,7 +29,7 @@ pub fn new(seed: u64) -> RandomBook {
   }
 
   letter_forms = letters.flat_map(letter => forms.map(form => "{letter}.{form}"))
-  var names = letter_forms + (marks + [' ']).map(char => "{code_point(char)}")
+  var names = letter_forms + (marks + non_letters).map(char => "{code_point(char)}")
   for _ in 0..pick(edit rng, [0, 30, 150]) {
     names.push_unique("{pick(edit rng, letter_forms)}+{pick(edit rng, letter_forms)}")
   }
@@ -53,7 +54,8 @@ fn RandomBook.add_shape(edit self, name: Str, components: [Int]) {
 }
 
 fn random_page(edit rng: Rng) -> Text {
-  chars = letters + letters + letters + marks + [joiner, non_joiner, right_to_left_mark, ' ', '\n']
+  invisibles = [joiner, non_joiner, right_to_left_mark, '\n']
+  chars = letters + letters + letters + marks + non_letters + invisibles
   text = List.filled_by(rng.below(24), _ => "{pick(edit rng, chars)}").join("")
   if text.is_empty() { "" } else { "{text}\n" }
 }
@@ -74,7 +76,7 @@ pub fn RandomBook.shapes_file(self) -> Text {
     file.add("letter; {code_point(letter)}; {forms.map(form => "{letter}.{form}").join("; ")}\n")
   }
 
-  for char in marks + [' '] { file.add("letter; {code_point(char)}; {code_point(char)}\n") }
+  for char in marks + non_letters { file.add("letter; {code_point(char)}; {code_point(char)}\n") }
   for name in names {
     if name.cut('+') is (first, some(second)) { file.add("merge; {first}; {second}; {name}\n") }
   }
@@ -90,7 +92,8 @@ pub fn RandomBook.expected(self) -> Expected {
 }
 
 fn RandomBook.words_for(self, chars: [Char]) -> List<Text> {
-  var names = chars.map(char => if marks.has(char) or char == ' ' { code_point(char) } else { "-" })
+  var names =
+    chars.map(char => if (marks + non_letters).has(char) { code_point(char) } else { "-" })
 
   // Letters join and merge as if the marks weren't there.
   positions = List
