@@ -22,6 +22,7 @@ None.
 12. Forgetting some pieces never makes the server send me others that I still hold.
 13. However large the library is, the server is full before its memory is.
 14. A shape reaches me with just the components that its row names, in that order.
+15. No piece separates one of the ten signs that go before a number from its number.
 
 ## Other rules
 - Anyone who connects may read any book. A book names its font, and a reader can't choose another.
@@ -47,7 +48,11 @@ None.
 - A page's text is sent first, and then each shape after its components. The next page starts once
   this one is ready.
 - A piece may end inside a word. It's longer than `--piece-size` only if one letter or merged pair,
-  with its marks, is. Tatweels and invisible characters stay with the character before them too.
+  with its marks, is, or a sign with its number. Tatweels, invisible characters and any character of
+  type T stay with the character before them too.
+- A sign's number is the unbroken run of digits directly after it, whatever the joining table says.
+  The digits are 0 to 9, U+0660 to U+0669 and U+06F0 to U+06F9, in any mix. Even a mark or an invisible
+  character ends the run, and a piece may end between any other digits.
 - The Quran's small waw and yehs, and the presentation forms of vowel marks, stay with the letter
   before them. Letters don't join across them, since Unicode calls them letters.
 - The white space around a page break is any that Unicode lists, including a no-break space. Every

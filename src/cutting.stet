@@ -113,7 +113,8 @@ pub spec fn joined(pieces: [TextPiece]) -> [Glyph] {
   joined(pieces[..pieces.size - 1]) + last.glyphs
 }
 
-// A piece has at most `size` characters, unless one letter with its marks has more than that.
+// A piece has at most `size` characters, unless a letter with its marks, or a sign with its number,
+// has more than that.
 pub fn cut(glyphs: [Glyph], size: PieceSize) -> List<TextPiece> {
   // Nothing is lost, repeated or changed.
   claim joined(result) == glyphs
@@ -128,15 +129,22 @@ pub fn cut(glyphs: [Glyph], size: PieceSize) -> List<TextPiece> {
     every piece in result { has_whole_pairs(piece.glyphs) }
   }
 
+  in_number = find_numbers(glyphs)
   var pieces = List<TextPiece>(), start = 0
   while start < glyphs.size {
     invariant if 0 < start < glyphs.size { not stays_with_previous(glyphs[start]) }
+    invariant keeps_numbers(pieces)
+    invariant if pieces.last() is some(last) and start < glyphs.size {
+      not (is_digit(glyphs[start].char) and awaits_digits(last.glyphs))
+    }
+
     invariant if has_whole_pairs(glyphs) {
       every piece in pieces { has_whole_pairs(piece.glyphs) }
     }
 
-    end = start + first_piece_size(glyphs[start..], size)
+    end = start + first_piece_size(glyphs[start..], in_number[start..], size)
     proof if has_whole_pairs(glyphs) { no_pair_spans_a_cut(glyphs, start, end) }
+    proof awaits_with_more_before(glyphs, start, end)
     pieces.push(TextPiece { glyphs: copy glyphs[start..end] })
     start = end
   }
@@ -144,19 +152,38 @@ pub fn cut(glyphs: [Glyph], size: PieceSize) -> List<TextPiece> {
   pieces
 }
 
+// Returns, for each glyph, whether it's a digit of a sign's number. Looking back for the sign at
+// each cut instead would take quadratic time in a long run of digits.
+fn find_numbers(glyphs: [Glyph]) -> List<Bool> {
+  claim result.size == glyphs.size
+  claim every at, glyph in glyphs {
+    result[at] == (is_digit(glyph.char) and awaits_digits(glyphs[..at]))
+  }
+
+  var in_number = List.filled(glyphs.size, false), is_awaiting = false
+  for at, glyph in glyphs {
+    invariant is_awaiting == awaits_digits(glyphs[..at])
+
+    in_number[at] = is_awaiting and is_digit(glyph.char)
+    is_awaiting = in_number[at] or joining.goes_before_number(glyph.char)
+  }
+
+  in_number
+}
+
 // Returns the last place to cut that's within `size`, or else the first one after it.
-fn first_piece_size(glyphs: [Glyph], size: PieceSize) -> Size {
-  require not glyphs.is_empty()
+fn first_piece_size(glyphs: [Glyph], in_number: [Bool], size: PieceSize) -> Size {
+  require not glyphs.is_empty() and in_number.size == glyphs.size
   claim 1 <= result <= glyphs.size
-  claim result == glyphs.size or not stays_with_previous(glyphs[result])
+  claim result == glyphs.size or not (stays_with_previous(glyphs[result]) or in_number[result])
 
   if glyphs.size <= size { return glyphs.size }
   for end in reverse 1..size + 1 {
-    if not stays_with_previous(glyphs[end]) { return end }
+    if not (stays_with_previous(glyphs[end]) or in_number[end]) { return end }
   }
 
   for end in size + 1..glyphs.size {
-    if not stays_with_previous(glyphs[end]) { return end }
+    if not (stays_with_previous(glyphs[end]) or in_number[end]) { return end }
   }
 
   glyphs.size
@@ -168,4 +195,9 @@ proof fn no_pair_spans_a_cut(glyphs: [Glyph], start: Int, end: Int) {
   require start == 0 or not stays_with_previous(glyphs[start])
   require end == glyphs.size or not stays_with_previous(glyphs[end])
   claim has_whole_pairs(glyphs[start..end])
+}
+
+proof fn awaits_with_more_before(glyphs: [Glyph], start: Int, end: Int) {
+  require 0 <= start < end <= glyphs.size
+  claim if awaits_digits(glyphs[start..end]) { awaits_digits(glyphs[..end]) }
 }

@@ -31,7 +31,11 @@ fn smallest_pieces(text: Str, joining_file: Str = "") -> List<Text> {
 
 // Returns the characters of each piece. One shape draws them all.
 fn cut_text(text: Str, joining_file: Str, size: PieceSize) -> List<Text> {
-  rows = Set.of(text.char_list()).map(char => "\nletter; {Int(char).hex(4)}; dot")
+  rows = Set.of(text.char_list()).map(char => {
+    form_count = if unicode.is_letter(char) { 1 } else { 4 }  // A joined letter would need a row.
+    "\nletter; {Int(char).hex(4)}{"; dot".repeat(form_count)}"
+  })
+
   typeface = font.parse(joining.parse(joining_file), "shape; dot; ; o" + rows.join(""))
   pieces = cut(shaping.shape_page(typeface, text.char_list()), size)
   pieces.map(piece => piece.glyphs.map(glyph => "{glyph.char}").join(""))

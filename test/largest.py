@@ -18,6 +18,7 @@ LIBRARY = pathlib.Path("library")
 # At one character to a piece, this page has the most pieces, and its x needs every shape.
 FULL_PAGE = "x" * (MAX_PAGE_BYTES - 1) + "\n"
 MARKED_PAGE = "ب" + "\u064e" * (MAX_PAGE_BYTES // 2 - 2) + "\n"
+NUMBER_PAGE = "\u06dd" + "1" * (MAX_PAGE_BYTES - 3) + "\n"
 SHORT_PAGE = "بب ب\u064eب " * 9 + "\n"
 SHORT_PAGE_COUNT = MAX_TEXT_PIECES // 55
 
@@ -35,12 +36,13 @@ def write_library():
     rows += [f"shape; s{n}; s{n - 1}; {'o' * 200}" for n in range(100, last)]
     rows += [f"shape; s{last}; {' '.join(f's{n}' for n in range(last))}; o"]
     rows += [f"letter; 78; s{last}", "letter; 628; s0; s1; s2; s3"]
-    rows += ["letter; 64E; s4", "letter; 20; s5"]
+    rows += ["letter; 64E; s4", "letter; 20; s5", "letter; 6DD; s6", "letter; 31; s7"]
     write("fonts/large/shapes.txt", "\n".join(rows))
     write("fonts/large/joining.txt", "0628; BEH; D; BEH")
     books = {
         "full": [FULL_PAGE] * (MAX_TEXT_PIECES // MAX_PAGE_BYTES),
         "marked": [MARKED_PAGE],
+        "number": [NUMBER_PAGE],
         "long": [SHORT_PAGE] * SHORT_PAGE_COUNT,
     }
     for name, pages in books.items():
@@ -98,6 +100,10 @@ def main():
 
         with timed("one letter with a page of marks"):
             assert read_texts(reader, "marked", 1, 1) == [MARKED_PAGE]
+            assert len(reader.held["text"]) == 2
+
+        with timed("one sign with a page of digits"):
+            assert read_texts(reader, "number", 1, 1) == [NUMBER_PAGE]
             assert len(reader.held["text"]) == 2
 
         with timed("a long book that's already held"):
