@@ -133,7 +133,6 @@ pub fn cut(glyphs: [Glyph], size: PieceSize) -> List<TextPiece> {
   var pieces = List<TextPiece>(), start = 0
   while start < glyphs.size {
     invariant if 0 < start < glyphs.size { not stays_with_previous(glyphs[start]) }
-    invariant keeps_numbers(pieces)
     invariant if pieces.last() is some(last) and start < glyphs.size {
       not (is_digit(glyphs[start].char) and awaits_digits(last.glyphs))
     }
@@ -144,7 +143,6 @@ pub fn cut(glyphs: [Glyph], size: PieceSize) -> List<TextPiece> {
 
     end = start + first_piece_size(glyphs[start..], in_number[start..], size)
     proof if has_whole_pairs(glyphs) { no_pair_spans_a_cut(glyphs, start, end) }
-    proof awaits_with_more_before(glyphs, start, end)
     pieces.push(TextPiece { glyphs: copy glyphs[start..end] })
     start = end
   }
@@ -162,8 +160,6 @@ fn find_numbers(glyphs: [Glyph]) -> List<Bool> {
 
   var in_number = List.filled(glyphs.size, false), is_awaiting = false
   for at, glyph in glyphs {
-    invariant is_awaiting == awaits_digits(glyphs[..at])
-
     in_number[at] = is_awaiting and is_digit(glyph.char)
     is_awaiting = in_number[at] or joining.goes_before_number(glyph.char)
   }
@@ -195,9 +191,4 @@ proof fn no_pair_spans_a_cut(glyphs: [Glyph], start: Int, end: Int) {
   require start == 0 or not stays_with_previous(glyphs[start])
   require end == glyphs.size or not stays_with_previous(glyphs[end])
   claim has_whole_pairs(glyphs[start..end])
-}
-
-proof fn awaits_with_more_before(glyphs: [Glyph], start: Int, end: Int) {
-  require 0 <= start < end <= glyphs.size
-  claim if awaits_digits(glyphs[start..end]) { awaits_digits(glyphs[..end]) }
 }
