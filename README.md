@@ -13,8 +13,8 @@ connections: one that reconnects lists what it holds, and continues from there.
 The environment variable `STET_MEMORY`, as in `STET_MEMORY=2G`, sets the memory, which is otherwise
 the container's or the machine's. The whole library is kept there, and all readers share it. Ordinary
 books take about twice the size of their files, so 80 novels of 1.5 MB take 230 MB. Very small parts
-take more than that: about 1 KB for each title, 150 bytes for each page or shape, and 50 for each
-piece of text.
+take more than that: about 1 KB for each title, 100 bytes for each page or shape, 50 for each piece
+of text, and 8 for each component that a row names.
 
 Readers get what the library leaves of three quarters of the memory, and never more than half of it.
 The server takes as many as fit there, and tells the rest `bye full`. If not even one fits, it says
@@ -197,11 +197,17 @@ that may rely on a piece that's been thrown away.
   types that meet. Unless it merges, it gets the font's shape for that form. Neighboring letters
   merge exactly if the font has a shape for their two forms and the first hasn't merged already, and
   they get that shape. Only newlines and default-ignorable characters go undrawn. A page's pieces,
-  put together, have just the characters and shapes of the uncut page.
+  put together, have just the characters and shapes of the uncut page. Of the characters in Unicode's
+  Arabic blocks that the joining table leaves out, joining skips just the combining marks and the
+  default-ignorable ones. So letters don't join or merge across one of the ten signs that has no row.
 - **Cuts (3).** A merged pair and the marks inside it are in one piece. Each combining mark of
   Unicode's Arabic blocks, including the madda, the hamzas and the Quranic marks, is in the same
   piece as its letter, even across tatweels and invisible characters, and whatever the joining table
   says. No piece but a page's first begins with a joiner or a non-joiner.
+- **Numbers (15).** A sign that goes before a number is in one piece with all the digits directly
+  after it. Which characters count as those signs and digits is only tested.
+- **Components (14).** When a `shape` row is read, its shape gets just the components that it names,
+  in order and with repeats. That its payload then lists them so is only tested.
 - **What's sent (4, 5).** A piece that's held or on its way is never sent. A shape is sent only if
   the page being read draws it, or another of that page's shapes has it as a component.
 - **What's held (6).** A piece's checksum is the CRC-32 of its name and payload. It becomes held
@@ -237,10 +243,11 @@ handed to the connection. They trust an accepted joining table, and Stet's table
 characters. They don't show that different contents get different editions, revisions or fingerprints.
 
 So these are only tested:
-- Reading the library's files, and giving each book its font.
+- Reading the library's files, finding a book's page breaks, and giving each book its font.
 - That a font which keeps the rules is accepted, and the file, line and reason for one that doesn't.
 - Which sides each joining type reaches toward, and whether letters join across a character that the
-  table leaves out, unless it's an Arabic mark, a joiner, a space, a digit or common punctuation.
+  table leaves out, unless it's in the Arabic blocks, or is a joiner, a space, a digit or common
+  punctuation.
 - That the small waw and yehs, and the presentation forms of marks, stay with their letter.
 - That an edition or a revision changes when the shapes or the text do.
 - That a fingerprint is the start of the SHA-256, and that the totals of a whole `read` match the
