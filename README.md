@@ -204,11 +204,11 @@ that may rely on a piece that's been thrown away.
   Unicode's Arabic blocks, including the madda, the hamzas and the Quranic marks, is in the same
   piece as its letter, even across tatweels and invisible characters, and whatever the joining table
   says. No piece but a page's first begins with a joiner or a non-joiner.
-- **Numbers (15).** A sign that goes before a number is in one piece with all the digits directly
+- **Numbers (3).** A sign that goes before a number is in one piece with all the digits directly
   after it. Which characters count as those signs and digits is only tested.
-- **Components (14).** When a `shape` row is read, its shape gets just the components that it names,
+- **Components (5).** When a `shape` row is read, its shape gets just the components that it names,
   in order and with repeats. That its payload then lists them so is only tested.
-- **What's sent (4, 5).** A piece that's held or on its way is never sent. A shape is sent only if
+- **What's sent (4).** A piece that's held or on its way is never sent. A shape is sent only if
   the page being read draws it, or another of that page's shapes has it as a component.
 - **What's held (6).** A piece's checksum is the CRC-32 of its name and payload. It becomes held
   exactly when it's acknowledged with that checksum while it's on its way, or is in an accepted
@@ -218,17 +218,17 @@ that may rely on a piece that's been thrown away.
   `read` changes which pages are wanted. Each piece or `ready` that's due is handed to the
   connection once. While any page is left, the server never waits for a line from a reader that has
   answered every piece that it was sent.
-- **Gaps and marks (8).** No letters join or merge across a newline, a space or U+200C. Adding a
+- **Gaps and marks (2).** No letters join or merge across a newline, a space or U+200C. Adding a
   combining mark of Unicode's Arabic blocks anywhere in a page, or removing one, changes no other
   character's shape, provided that the font can draw both pages.
-- **What's kept (9).** A piece that's due comes as a `same` exactly if its payload's fingerprint is
+- **What's kept (4).** A piece that's due comes as a `same` exactly if its payload's fingerprint is
   kept for its kind, and all that's said above of a piece holds for a `same` too. A fingerprint that
   a piece has is kept from when it's listed until a piece with it is forgotten, or gets a `retry` or
   a wrong checksum. `keep` finds exactly the fingerprints that pieces of that kind have, and changes
   nothing else.
-- **Cost (10).** A cost has the number and the payloads' total size of just the pieces that those
+- **Cost (8).** A cost has the number and the payloads' total size of just the pieces that those
   pages need, and that aren't held, on their way or kept. Asking for it changes nothing.
-- **What's forgotten (11, 12).** A forgotten piece is neither held nor kept, so it comes in full when
+- **What's forgotten (9).** A forgotten piece is neither held nor kept, so it comes in full when
   a page needs it, unless the reader has since listed it by `have` or `keep`, or acknowledged it. One
   that's already on its way comes again only after a `retry` or a wrong checksum. Every other held
   piece stays held, and only the forgotten pieces' fingerprints are withdrawn.
