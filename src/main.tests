@@ -4,47 +4,20 @@ import server/scenarios {
   checkpoint, close, kill, run_command, send_sigterm, start, wait, write_bytes, write_file,
 }
 import ./model { Reader }
+import ./scenes/helpers/client { ask, expect_bad_line, pieces_in, send }
+import ./scenes/helpers/machine { arguments, expect_no_start, start_server }
+import ./scenes/helpers/sample { fatha, first_text, lam_alef, words_by_piece, words_sent_for }
+import ./scenes/helpers/tiny
 import ./tiny_font
 
-const arguments = "--listen 127.0.0.1:8090 --library library --piece-size 2"
-
-const files: List<(Text, Text)> = [
-  ("library/books/door.txt", "font: tiny\nباب\n---\nلَا\n---\nتاب\n"),
-  ("library/fonts/tiny/joining.txt", tiny_font.joining_file),
-  ("library/fonts/tiny/shapes.txt", tiny_font.shapes_file),
-  ("library/books/cover.png", "not a book"),
-  ("library/books/.draft.txt", "not a book"),
-]
-
-// Readers keep these between connections, so a new release mustn't change how they're worked out.
-const revision = "5901c15e71bfe41b"
-const edition = "f4ebc3f0c02a95b4"
-
-fn with_library(autostart: Bool, scenario: fn()) {
-  scenarios.run(
-    main,
-    autostart,
-    settings: arguments.words().list(),
-    files: files.map(file => (file.0[..], file.1.bytes)),
-    scenario,
-  )
-}
-
-fn with_server(scenario: fn()) { with_library(true, scenario) }
-
-// Sends text on the named connection, which stays open, and returns what arrives within a second.
-fn send(connection: Str, text: Str) -> Text {
-  write_bytes(connection, text, 1s).bytes().utf8_lossy()
-}
-
 test "the books are listed with their numbers of pages and their fonts" with scenarios {
-  with_server(() => { expect send("a", "books\n") == "books 1\nbook door 3 tiny\n" })
+  tiny.with_server(() => { expect send("a", "books\n") == "books 1\nbook door 3 tiny\n" })
 }
 
 // These checksums come from Python's zlib.crc32.
 test "a page is sent in checked pieces, and is ready once they're acknowledged" with scenarios {
-  with_server(() => {
-    expect send("a", "open door\n") == "opened 3 text {revision} 6 shape {edition} 24\n"
+  tiny.with_server(() => {
+    expect send("a", "open door\n") == "opened 3 text {tiny.revision} 6 shape {tiny.edition} 24\n"
     expect send("a", "read 2 2\n")
       == [
         "text 2 14 e85888dd\n19 21 +\nل\u{64e}ا\n",
@@ -62,42 +35,38 @@ test "a page is sent in checked pieces, and is ready once they're acknowledged" 
   })
 }
 
-// The headers of the pieces in a reply, without their sizes and checksums.
-fn pieces_in(reply: Str) -> List<Text> {
-  reply.lines().filter_map(line => match line.words().list() {
-    [kind, number, _, _] if kind is "text" | "shape" => "{kind} {number}"
-    else => none
-  })
-}
-
 test "a reader that reconnects after a restart gets only what it lacks" with scenarios {
-  with_server(() => {
+  tiny.with_server(() => {
     kill()
     start([])
     _ = send("a", "open door\n")
-    expect send("a", "have shape {edition} 0 2-5 14\nhave text {revision} 0\n") == "ok\nok\n"
+    expect send("a", "have shape {tiny.edition} 0 2-5 14\nhave text {tiny.revision} 0\n")
+      == "ok\nok\n"
     expect pieces_in(send("a", "read 1\n")) == ["text 1", "shape 7"]
   })
 }
 
 test "a reader that holds a shape but not its components gets them" with scenarios {
-  with_server(() => {
-    reply = send("a", "open door\nhave shape {edition} 1-23\nhave text {revision} 0-5\nread 3\n")
+  tiny.with_server(() => {
+    reply = send(
+      "a",
+      "open door\nhave shape {tiny.edition} 1-23\nhave text {tiny.revision} 0-5\nread 3\n",
+    )
     expect pieces_in(reply) == ["shape 0"] and not reply.contains("ready")
   })
 }
 
 test "a reader that holds everything is only told that each page is ready" with scenarios {
-  with_server(() => {
-    _ = send("a", "open door\nhave shape {edition} 0-23\nhave text {revision} 0-5\n")
+  tiny.with_server(() => {
+    _ = send("a", "open door\nhave shape {tiny.edition} 0-23\nhave text {tiny.revision} 0-5\n")
     expect send("a", "read 1\n") == "ready 1 0 2\nready 2 2 2\nready 3 4 2\n"
   })
 }
 
 test "a list that names a piece that doesn't exist is refused whole" with scenarios {
-  with_server(() => {
+  tiny.with_server(() => {
     _ = send("a", "open door\n")
-    expect send("a", "have shape {edition} 19 24\nhave text {revision} 2-6\n")
+    expect send("a", "have shape {tiny.edition} 19 24\nhave text {tiny.revision} 2-6\n")
       == "error no-such-piece\n".repeat(2)
     expect pieces_in(send("a", "read 2 2\n")) == ["text 2", "text 3", "shape 19", "shape 21"]
   })
@@ -114,33 +83,33 @@ test "a new edition makes held shapes stale, and a new revision makes held text 
     ),
     ("books/door.txt", "font: tiny\nب\n---\nلا\n", "ok\nerror stale\n", "text 1, text 2"),
   )
-  with_server(() => {
+  tiny.with_server(() => {
     write_file("library/{path}", contents)
     start([])
     _ = send("a", "open door\n")
-    expect send("a", "have shape {edition} 0-23\nhave text {revision} 0-2\n") == replies
+    expect send("a", "have shape {tiny.edition} 0-23\nhave text {tiny.revision} 0-2\n") == replies
     expect pieces_in(send("a", "read 2 2\n")).join(", ") == pieces
   })
 }
 
 test "held shapes count for another book only if it's in the same font" with scenarios {
-  with_server(() => {
+  tiny.with_server(() => {
     write_file("library/fonts/bold/joining.txt", tiny_font.joining_file)
     write_file("library/fonts/bold/shapes.txt", tiny_font.shapes_file.replace("o19", "bold"))
     write_file("library/books/loud.txt", "font: bold\nلا\n")
     write_file("library/books/quiet.txt", "font: tiny\nلا\n")
     start([])
 
-    quiet = send("a", "open quiet\nhave shape {edition} 19\nread 1\n")
+    quiet = send("a", "open quiet\nhave shape {tiny.edition} 19\nread 1\n")
     expect pieces_in(quiet) == ["text 0", "text 1"]
 
-    loud = send("b", "open loud\nhave shape {edition} 19\nread 1\n")
+    loud = send("b", "open loud\nhave shape {tiny.edition} 19\nread 1\n")
     expect loud.contains("\nerror stale\n") and loud.ends_with("\nbold\n")
     expect pieces_in(loud) == ["text 0", "text 1", "shape 19"]
   })
 }
 
-fn door_reader() -> Reader { Reader(model.in_tiny_font(["باب\n", "لَا\n", "تاب\n"])) }
+fn door_reader() -> Reader { Reader(model.in_tiny_font(tiny.door_pages)) }
 
 // Connects, and acknowledges each piece from `first_page` on, until the server goes quiet or away.
 fn read_on(connection: Str, take reader: Reader, first_page: Int) -> Reader {
@@ -157,7 +126,7 @@ fn read_on(connection: Str, take reader: Reader, first_page: Int) -> Reader {
 }
 
 test "readers at the same time each get their own pages and shapes" with scenarios {
-  with_server(() => {
+  tiny.with_server(() => {
     readers = simulate(only: [], () => {
       tasks.map_index(3, i => read_on("reader-{i}", door_reader(), i + 1))
     })
@@ -168,16 +137,16 @@ test "readers at the same time each get their own pages and shapes" with scenari
 
 // A server that crashes is started again when `simulate` returns.
 test "a reader continues after a crash or a lost connection" with scenarios {
-  with_server(() => {
+  tiny.with_server(() => {
     interrupted = simulate(() => read_on("a", door_reader(), 1))
     expect read_on("b", interrupted, 1).ready_pages == [1, 2, 3]
   })
 }
 
 test "a refused command leaves the connection open" with scenarios {
-  with_server(() => {
+  tiny.with_server(() => {
     expect send("a", "read 1\nretry text 0\n") == "error not-open\n".repeat(2)
-    expect send("a", "have shape {edition} 0\n") == "error not-open\n"
+    expect send("a", "have shape {tiny.edition} 0\n") == "error not-open\n"
     expect send("a", "open window\n") == "error no-such-book\n"
     expect send("a", "open door\n").starts_with("opened ")
     expect send("a", "open door\n") == "error already-open\n"
@@ -199,21 +168,18 @@ test "a line that isn't a command closes the connection" with scenarios {
     "ack shape 1 100000000",
     "retry glyph 1",
     "have shape",
-    "have shape {edition} 3-2",
-    "have shape {edition} 3-",
+    "have shape {tiny.edition} 3-2",
+    "have shape {tiny.edition} 3-",
     "keep text",
     "cost",
     "cost -1",
     "cost 1 2 3",
   )
-  with_server(() => {
-    reply = write_bytes("a", "{line}\nbooks\n", 1s)
-    expect reply.bytes() == "bye bad-line\n" and reply.is_closed()
-  })
+  tiny.with_server(() => { expect_bad_line(line) })
 }
 
 test "a silent reader is told why its connection ends" with scenarios {
-  with_server(() => {
+  tiny.with_server(() => {
     _ = send("a", "books\n")
     wait(61s)
     expect send("a", "") == "bye idle\n"
@@ -221,7 +187,7 @@ test "a silent reader is told why its connection ends" with scenarios {
 }
 
 test "a shutdown doesn't wait for an idle reader" with scenarios {
-  with_server(() => {
+  tiny.with_server(() => {
     _ = send("a", "books\n")
     since = checkpoint()
     send_sigterm()
@@ -231,16 +197,10 @@ test "a shutdown doesn't wait for an idle reader" with scenarios {
 }
 
 test "a second server on the same port doesn't start" with scenarios {
-  with_server(() => {
+  tiny.with_server(() => {
     outcome = run_command(arguments)
     expect outcome.exit_code == 1 and outcome.stderr.contains("already in use")
   })
-}
-
-fn expect_no_start(path: Str, problem: Str) {
-  outcome = run_command(arguments)
-  expect outcome.exit_code == 1
-  expect outcome.stderr.contains(path) and outcome.stderr.contains(problem)
 }
 
 test "a bad file stops the server from starting, and is named" with scenarios {
@@ -252,37 +212,10 @@ test "a bad file stops the server from starting, and is named" with scenarios {
     ("fonts/tiny/joining.txt", "0628; BEH", "line 1: expected"),
     ("fonts/tiny/shapes.txt", "shape; a; a; 1", "line 1: no shape above this line is called a"),
   )
-  with_library(false, () => {
+  tiny.with_server_stopped(() => {
     write_file("library/{path}", contents)
     expect_no_start(path, problem)
   })
-}
-
-const sample_joining: Str = embed "../sample/fonts/naskh/joining.txt"
-const sample_shapes: Str = embed "../sample/fonts/naskh/shapes.txt"
-const sample_book: Str = embed "../sample/books/nile.txt"
-
-// Adds a sample book and its font to the library, with more rows at the ends of the font's files.
-fn write_sample(shapes: Str = "", joining: Str = "") {
-  write_file("library/books/nile.txt", sample_book)
-  write_file("library/fonts/naskh/shapes.txt", sample_shapes + shapes)
-  write_file("library/fonts/naskh/joining.txt", sample_joining + joining)
-}
-
-// Starts the server, and returns the words that it sends for a page in the sample's font.
-fn words_sent_for(page: Str) -> Text { words_by_piece(page, 2).join(" ") }
-
-fn words_by_piece(page: Str, piece_size: Int) -> List<Text> {
-  write_file("library/books/page.txt", "font: naskh\n{page}")
-  start(["--listen", "127.0.0.1:8090", "--library", "library", "--piece-size", "{piece_size}"])
-  reply = send("a", "open page\nread 1\n")
-  lines = reply.lines()
-  var words = List<Text>()
-  for at, line in lines {
-    if line.starts_with("text ") { words.push(lines[at + 1]) }
-  }
-
-  words
 }
 
 const veh_rows = """
@@ -295,10 +228,9 @@ const veh_rows = """
 
 test "a letter with joined shapes and no joining row stops the server, though no book has it"
     with scenarios {
-  with_library(false, () => {
-    write_sample(shapes: veh_rows)
+  sample.with_server_stopped(shapes: sample.shapes_file + veh_rows, () => {
     expect_no_start(
-      "naskh/shapes.txt",
+      sample.shapes_path,
       "line 241: U+06A4 has a joined shape, so it needs a row in joining.txt",
     )
   })
@@ -306,26 +238,22 @@ test "a letter with joined shapes and no joining row stops the server, though no
 
 test "a letter is joined as its row says" with scenarios {
   (code, words) = each(("D", "133 14 164 64 84 30 -"), ("U", "133 14 162 63 84 30 -"))
-  with_library(false, () => {
-    write_sample(shapes: veh_rows, joining: "06A4; VEH; {code}; FEH")
+  joining = sample.joining_file + "06A4; VEH; {code}; FEH"
+  sample.with_server_stopped(shapes: sample.shapes_file + veh_rows, joining: joining, () => {
     expect words_sent_for("نوڤمبر") == words
   })
 }
 
 test "the tatweel needs its joining row too" with scenarios {
-  with_library(false, () => {
-    write_sample()
-    without_tatweel = sample_joining.replace("0640; TATWEEL; C; No_Joining_Group\n", "")
-    write_file("library/fonts/naskh/joining.txt", without_tatweel)
-    expect_no_start("naskh/shapes.txt", "line 226: U+0640 has a joined shape")
+  without_tatweel = sample.joining_file.replace("0640; TATWEEL; C; No_Joining_Group\n", "")
+  sample.with_server_stopped(joining: without_tatweel, () => {
+    expect_no_start(sample.shapes_path, "line 226: U+0640 has a joined shape")
   })
 }
 
 test "a digit needs no joining row, nor does a letter with only an isolated shape" with scenarios {
-  with_library(false, () => {
-    write_sample(shapes: "shape; x; ; o\nletter; 0061; x\nletter; 0031; x; x; x; x")
-    expect words_sent_for("a1") == "162 162 -"
-  })
+  shapes = sample.shapes_file + "shape; x; ; o\nletter; 0061; x\nletter; 0031; x; x; x; x"
+  sample.with_server_stopped(shapes: shapes, () => { expect words_sent_for("a1") == "162 162 -" })
 }
 
 test "a wrong type for a line's end, a space, a joiner or a mark stops the server" with scenarios {
@@ -336,9 +264,8 @@ test "a wrong type for a line's end, a space, a joiner or a mark stops the serve
     ("200D", "T", "C"),
     ("064E", "U", "T"),
   )
-  with_library(false, () => {
-    write_sample(joining: "{code_point}; N; {wrong}; G")
-    expect_no_start("naskh/joining.txt", "line 39: U+{code_point} has to have the type {right}")
+  sample.with_server_stopped(joining: sample.joining_file + "{code_point}; N; {wrong}; G", () => {
+    expect_no_start(sample.joining_path, "line 39: U+{code_point} has to have the type {right}")
   })
 }
 
@@ -354,18 +281,17 @@ test "rows with the right types leave the edition and the revision as they were"
     06DD; N; U; G
     2069; N; U; G
     """
-  with_library(false, () => {
-    write_sample(joining: rows)
-    start(["--listen", "127.0.0.1:8090", "--library", "library"])
+  sample.with_server_stopped(joining: sample.joining_file + rows, () => {
+    start_server()
     expect send("a", "open nile\n")
-      == "opened 4 text fcd823ef9d4e2cd3 4 shape 183b2b3c1ee0170a 162\n"
+      == "opened 4 text {sample.revision} 4 shape {sample.edition} 162\n"
   })
 }
 
 test "a merge of two marks stops the server" with scenarios {
-  with_library(false, () => {
-    write_sample(shapes: "shape; x; ; o\nmerge; shadda; fatha; x")
-    expect_no_start("naskh/shapes.txt", "line 238: the shape shadda can't merge")
+  shapes = sample.shapes_file + "shape; x; ; o\nmerge; shadda; fatha; x"
+  sample.with_server_stopped(shapes: shapes, () => {
+    expect_no_start(sample.shapes_path, "line 238: the shape shadda can't merge")
   })
 }
 
@@ -377,40 +303,23 @@ const two_lams_rows = """
 
 test "a merge of a pair and a third letter stops the server, and the pair's own doesn't"
     with scenarios {
-  with_library(false, () => {
-    write_sample(shapes: "{two_lams_rows}\nmerge; ll; heh-body.fina; llh")
-    expect_no_start("naskh/shapes.txt", "line 240: the shape ll can't merge")
+  shapes = sample.shapes_file + "{two_lams_rows}\nmerge; ll; heh-body.fina; llh"
+  sample.with_server_stopped(shapes: shapes, () => {
+    expect_no_start(sample.shapes_path, "line 240: the shape ll can't merge")
 
-    write_sample(shapes: two_lams_rows)
+    write_file(sample.shapes_path, sample.shapes_file + two_lams_rows)
     expect words_sent_for("الله") == "11 162 + 22 -"
   })
 }
 
 test "a merge may come before its letter row, and be of punctuation" with scenarios {
-  with_library(false, () => {
-    write_sample(shapes: "shape; x; ; o\nshape; xx; ; o\nmerge; x; x; xx\nletter; 0021; x")
-    expect words_sent_for("!!") == "163 + -"
-  })
-}
-
-// The fingerprints of the sample's first page: its text, and shapes 139 and 150.
-const first_text = "394b60df8b929736"
-const lam_alef = "33fa5bfe31078745"
-const fatha = "37e9a3ab5ee687d9"
-
-// Starts the server on the sample, with these files in place of its own, and opens the book on "a".
-fn open_nile(book: Str = sample_book, shapes: Str = sample_shapes, piece_size: Int = 256) {
-  write_file("library/books/nile.txt", book)
-  write_file("library/fonts/naskh/shapes.txt", shapes)
-  write_file("library/fonts/naskh/joining.txt", sample_joining)
-  start(["--listen", "127.0.0.1:8090", "--library", "library", "--piece-size", "{piece_size}"])
-  expect send("a", "open nile\n").starts_with("opened ")
+  shapes = sample.shapes_file + "shape; x; ; o\nshape; xx; ; o\nmerge; x; x; xx\nletter; 0021; x"
+  sample.with_server_stopped(shapes: shapes, () => { expect words_sent_for("!!") == "163 + -" })
 }
 
 test "`keep` says which fingerprints a piece of that kind has, needed or not" with scenarios {
   tatweel = "48512e9b4a070c2c"
-  with_library(false, () => {
-    open_nile()
+  sample.with_nile_open(() => {
     expect send("b", "keep text {first_text}\n") == "error not-open\n"
     expect send("a", "keep text {first_text} 0000000000000000\n") == "kept 10\n"
     expect send("a", "keep shape {lam_alef} {fatha} {tatweel} {first_text}\n") == "kept 1110\n"
@@ -428,34 +337,11 @@ test "a fingerprint has to be 16 lower-case hex digits" with scenarios {
     "text +94b60df8b929736",
     "glyph {first_text}",
   )
-  with_library(false, () => {
-    open_nile()
-    reply = write_bytes("a", "keep {list}\nbooks\n", 1s)
-    expect reply.bytes() == "bye bad-line\n" and reply.is_closed()
-  })
-}
-
-const all_shapes_held = "have shape 183b2b3c1ee0170a 0-161\n"
-const opening_page = "ل\u{64e}ا\n"
-
-// Sends lines on "a", and returns the reply's lines without the payloads.
-fn ask(lines: Str) -> List<Text> {
-  reply = send("a", "{lines}\n")
-  var headers = List<Text>(), rest = reply[..]
-  while rest.cut('\n') is (line, some(after)) {
-    headers.push(line)
-    rest = match line.words().list() {
-      ["text" | "shape", _, size, _] => after[(size.to_int() else panic("no size")) + 1..]
-      else => after
-    }
-  }
-
-  headers
+  sample.with_nile_open(() => { expect_bad_line("keep {list}") })
 }
 
 test "a kept piece is only named, and its page still waits for the answer" with scenarios {
-  with_library(false, () => {
-    open_nile()
+  sample.with_nile_open(() => {
     _ = ask("keep text {first_text}\nkeep shape {lam_alef}\nkeep shape {fatha}")
     expect ask("read 1 1")
       == ["same text 0 {first_text}", "same shape 139 {lam_alef}", "same shape 150 {fatha}"]
@@ -465,9 +351,8 @@ test "a kept piece is only named, and its page still waits for the answer" with 
 }
 
 test "after a line is added to a book, only its last piece comes in full" with scenarios {
-  with_library(false, () => {
-    open_nile(book: sample_book + "لا\n")
-    expect ask("{all_shapes_held}have text fcd823ef9d4e2cd3 0-3") == ["ok", "error stale"]
+  sample.with_nile_open(book: sample.book_file + "لا\n", () => {
+    expect ask(sample.have_everything) == ["ok", "error stale"]
     expect ask("keep text {first_text} bb4658b6e98d679f 0e304cebae57fba4 5c6c8cd18d96924a")
       == ["kept 1110"]
     expect ask("cost 1") == ["cost text 1 637 shape 0 0"]
@@ -479,8 +364,7 @@ test "after a line is added to a book, only its last piece comes in full" with s
 }
 
 test "a renumbered shape is kept, and is acknowledged under its new number" with scenarios {
-  with_library(false, () => {
-    open_nile(shapes: "shape; x; ; o\n{sample_shapes}")
+  sample.with_nile_open(shapes: "shape; x; ; o\n{sample.shapes_file}", () => {
     expect ask("keep text {first_text}\nkeep shape {lam_alef} {fatha}") == ["kept 0", "kept 11"]
     expect ask("read 1 1")
       == ["text 0 19 d50653bb", "same shape 140 {lam_alef}", "same shape 151 {fatha}"]
@@ -491,9 +375,8 @@ test "a renumbered shape is kept, and is acknowledged under its new number" with
 }
 
 test "a page waits for the changed component of a kept shape" with scenarios {
-  with_library(false, () => {
-    shapes = sample_shapes.replace("madda; ; M0 0q3 59 -76 39z", "madda; ; o")
-    open_nile(book: "font: naskh\n\u{644}\u{622}\n", shapes: shapes)
+  shapes = sample.shapes_file.replace("madda; ; M0 0q3 59 -76 39z", "madda; ; o")
+  sample.with_nile_open(book: sample.book_of(["\u{644}\u{622}\n"]), shapes: shapes, () => {
     expect ask("keep shape 79e4ae85698de5a6 {lam_alef} 707076caa9af0779") == ["kept 011"]
     expect ask("cost 1") == ["cost text 1 13 shape 1 2"]
     expect ask("read 1") == [
@@ -509,9 +392,8 @@ test "a page waits for the changed component of a kept shape" with scenarios {
 
 test "a retry withdraws a fingerprint from each piece that has it, until it's kept again"
     with scenarios {
-  with_library(false, () => {
-    open_nile(book: "font: naskh\n{opening_page}---\n{opening_page}---\n{opening_page}")
-    expect ask("{all_shapes_held}keep text {first_text}") == ["ok", "kept 1"]
+  sample.with_nile_open(book: sample.book_of([sample.first_page; 3]), () => {
+    expect ask("{sample.have_all_shapes}\nkeep text {first_text}") == ["ok", "kept 1"]
     expect ask("read 1") == ["same text 0 {first_text}"]
     expect ask("retry text 0") == ["text 0 19 88080487"]
     expect ask("cost 1") == ["cost text 2 38 shape 0 0"]
@@ -523,8 +405,7 @@ test "a retry withdraws a fingerprint from each piece that has it, until it's ke
 
 test "pieces with equal payloads each get a `same`, which counts as unanswered" with scenarios {
   alef = "81c66edc1cf42c32"
-  with_library(false, () => {
-    open_nile(book: "font: naskh\n{"ا".repeat(100)}\n", piece_size: 1)
+  sample.with_nile_open(book: sample.book_of(["ا".repeat(100) + "\n"]), piece_size: 1, () => {
     expect ask("keep text {alef}") == ["kept 1"]
     expect ask("read 1") == List.filled_by(64, number => "same text {number} {alef}")
     expect ask("cost 1") == ["cost text 1 3 shape 1 21"]
@@ -533,25 +414,22 @@ test "pieces with equal payloads each get a `same`, which counts as unanswered" 
 }
 
 test "a piece that's held or on its way gets no `same`" with scenarios {
-  with_library(false, () => {
-    open_nile()
-    _ = ask("have shape 183b2b3c1ee0170a 139\nkeep shape {lam_alef} {fatha}")
+  sample.with_nile_open(() => {
+    _ = ask("have shape {sample.edition} 139\nkeep shape {lam_alef} {fatha}")
     expect ask("read 1 1") == ["text 0 19 88080487", "same shape 150 {fatha}"]
     expect ask("read 1 1") == []
   })
 }
 
 test "what one connection keeps doesn't count for another" with scenarios {
-  with_library(false, () => {
-    open_nile()
+  sample.with_nile_open(() => {
     _ = ask("keep text {first_text}\nkeep shape {lam_alef} {fatha}")
     expect pieces_in(send("b", "open nile\nread 1 1\n")) == ["text 0", "shape 139", "shape 150"]
   })
 }
 
 test "`cost` counts each piece that the pages need once, unless it's kept" with scenarios {
-  with_library(false, () => {
-    open_nile()
+  sample.with_nile_open(() => {
     expect ask("cost 1 1") == ["cost text 1 19 shape 2 41"]
     expect ask("cost 1") == ["cost text 4 1791 shape 103 1910"]
     _ = ask("keep text {first_text}\nkeep shape {lam_alef} {fatha}")
@@ -560,23 +438,14 @@ test "`cost` counts each piece that the pages need once, unless it's kept" with 
 }
 
 test "`cost` needs an open book, and pages that are in it" with scenarios {
-  with_library(false, () => {
-    open_nile()
+  sample.with_nile_open(() => {
     expect send("b", "cost 1\n") == "error not-open\n"
     expect send("a", "cost 0\ncost 5\ncost 2 1\ncost 1 5\n") == "error no-such-page\n".repeat(4)
   })
 }
 
-const everything_held = "{all_shapes_held}have text fcd823ef9d4e2cd3 0-3\n"
-
-fn open_held_nile() {
-  open_nile()
-  expect send("a", everything_held) == "ok\nok\n"
-}
-
 test "a forgotten shape is counted, and comes again when its page is next read" with scenarios {
-  with_library(false, () => {
-    open_nile()
+  sample.with_nile_open(() => {
     _ = ask("read 1 1\nack text 0 88080487\nack shape 139 7df65730")
     expect ask("ack shape 150 4f12b3d0") == ["ready 1 0 1"]
     expect ask("forget shape 150") == ["ok"]
@@ -587,18 +456,18 @@ test "a forgotten shape is counted, and comes again when its page is next read" 
 }
 
 test "`forget` takes numbers and spans, and leaves the rest held" with scenarios {
-  with_library(false, () => {
-    open_held_nile()
+  sample.with_nile_open(() => {
+    expect ask(sample.have_everything) == ["ok", "ok"]
     expect ask("forget text 0 2-3") == ["ok"]
     expect ask("cost 1") == ["cost text 3 1108 shape 0 0"]
     expect ask("read 2 2") == ["ready 2 1 1"]
-    expect send("a", "read 1 1\n") == "text 0 19 88080487\n139 150 + -\n{opening_page}\n"
+    expect send("a", "read 1 1\n") == "text 0 19 88080487\n139 150 + -\n{sample.first_page}\n"
   })
 }
 
 test "a `forget` that names a piece that doesn't exist forgets nothing" with scenarios {
-  with_library(false, () => {
-    open_held_nile()
+  sample.with_nile_open(() => {
+    expect ask(sample.have_everything) == ["ok", "ok"]
     expect ask("forget shape 139 162") == ["error no-such-piece"]
     expect ask("forget text 0-4") == ["error no-such-piece"]
     expect ask("forget text 0-{1 << 56}") == ["error no-such-piece"]
@@ -607,38 +476,34 @@ test "a `forget` that names a piece that doesn't exist forgets nothing" with sce
 }
 
 test "`forget` may name a piece that isn't held, or name one twice" with scenarios {
-  with_library(false, () => {
-    open_nile()
+  sample.with_nile_open(() => {
     expect ask("forget shape 0-161 150") == ["ok"]
     expect ask("cost 1") == ["cost text 4 1791 shape 103 1910"]
   })
 }
 
 test "a forgotten piece can be listed again, and another connection still holds it" with scenarios {
-  with_library(false, () => {
-    open_held_nile()
-    _ = send("b", "open nile\n{everything_held}")
+  sample.with_nile_open(() => {
+    expect ask(sample.have_everything) == ["ok", "ok"]
+    _ = send("b", "open nile\n{sample.have_everything}\n")
     expect ask("forget shape 0-161") == ["ok"]
     expect ask("cost 1") == ["cost text 0 0 shape 103 1910"]
-    expect ask("have shape 183b2b3c1ee0170a 139") == ["ok"]
+    expect ask("have shape {sample.edition} 139") == ["ok"]
     expect ask("read 1 1") == ["shape 150 21 4f12b3d0"]
     expect send("b", "cost 1\n") == "cost text 0 0 shape 0 0\n"
   })
 }
 
 test "`forget` needs an open book, a kind, and numbers alone" with scenarios {
-  list = each("text", "text 3-1", "page 1", "shape 183b2b3c1ee0170a 139")
-  with_library(false, () => {
-    open_nile()
+  list = each("text", "text 3-1", "page 1", "shape {sample.edition} 139")
+  sample.with_nile_open(() => {
     expect send("b", "forget text 0\n") == "error not-open\n"
-    reply = write_bytes("a", "forget {list}\nbooks\n", 1s)
-    expect reply.bytes() == "bye bad-line\n" and reply.is_closed()
+    expect_bad_line("forget {list}")
   })
 }
 
 test "the page being read gets a forgotten piece again, and waits for it" with scenarios {
-  with_library(false, () => {
-    open_nile()
+  sample.with_nile_open(() => {
     _ = ask("read 1 1\nack text 0 88080487\nack shape 139 7df65730")
     expect ask("forget text 0") == ["ok", "text 0 19 88080487"]
     expect ask("ack shape 150 4f12b3d0") == []
@@ -650,8 +515,7 @@ test "a forgotten piece that's on its way still needs its answer" with scenarios
   earlier = each("", "keep shape {fatha}\n")
   (answer, reply) =
     each(("retry shape 150", "shape 150 21 4f12b3d0"), ("ack shape 150 4f12b3d0", "ready 1 0 1"))
-  with_library(false, () => {
-    open_nile()
+  sample.with_nile_open(() => {
     _ = ask("{earlier}read 1 1\nack text 0 88080487\nack shape 139 7df65730")
     expect ask("forget shape 150\ncost 1 1\nread 1 1") == ["ok", "cost text 0 0 shape 0 0"]
     expect ask(answer) == [reply]
@@ -660,9 +524,8 @@ test "a forgotten piece that's on its way still needs its answer" with scenarios
 
 test "`forget` withdraws a fingerprint from each piece that has it, and those held stay held"
     with scenarios {
-  with_library(false, () => {
-    open_nile(book: "font: naskh\n{opening_page}---\n{opening_page}---\n{opening_page}")
-    _ = ask("{all_shapes_held}keep text {first_text}")
+  sample.with_nile_open(book: sample.book_of([sample.first_page; 3]), () => {
+    _ = ask("{sample.have_all_shapes}\nkeep text {first_text}")
     expect ask("forget text 1 3") == ["error no-such-piece"]
     expect ask("read 1 1\nack text 0 88080487") == ["same text 0 {first_text}", "ready 1 0 1"]
     expect ask("forget text 1\ncost 1") == ["ok", "cost text 2 38 shape 0 0"]
@@ -673,8 +536,8 @@ test "`forget` withdraws a fingerprint from each piece that has it, and those he
 }
 
 // The sample's font, with a shape for `!` that has these components.
-fn shapes_with(components: Str) -> Text {
-  sample_shapes + "shape; x; {components}; use 0, use 1, use 2\nletter; 0021; x"
+fn shapes_with_components(components: Str) -> Text {
+  sample.shapes_file + "shape; x; {components}; use 0, use 1, use 2\nletter; 0021; x"
 }
 
 test "a shape lists a component as often as its row does, and the component is sent once"
@@ -683,8 +546,8 @@ test "a shape lists a component as often as its row does, and the component is s
     ("dot dot hamza", "shape 162 25 9006d3f3", "0 0 7"),
     ("dot hamza dot", "shape 162 25 8f58cd05", "0 7 0"),
   )
-  with_library(false, () => {
-    open_nile(book: "font: naskh\n!\n", shapes: shapes_with(components))
+  shapes = shapes_with_components(components)
+  sample.with_nile_open(book: sample.book_of(["!\n"]), shapes: shapes, () => {
     expect send("b", "open nile\nread 1\n").ends_with("{header}\n{listed}\nuse 0, use 1, use 2\n")
     expect ask("cost 1") == ["cost text 1 8 shape 3 65"]
     expect pieces_in(send("a", "read 1\n")) == ["text 0", "shape 0", "shape 7", "shape 162"]
@@ -693,18 +556,17 @@ test "a shape lists a component as often as its row does, and the component is s
 
 test "a row with over 65,536 components stops the server, though they're all the same"
     with scenarios {
-  with_library(false, () => {
-    write_sample(shapes: "shape; x; {"dot ".repeat(65_537)}; o")
-    expect_no_start("naskh/shapes.txt", "line 237: a shape can't have over 65536 components")
+  shapes = sample.shapes_file + "shape; x; {"dot ".repeat(65_537)}; o"
+  sample.with_server_stopped(shapes: shapes, () => {
+    expect_no_start(sample.shapes_path, "line 237: a shape can't have over 65536 components")
   })
 }
 
 test "moving a repeated component makes another edition" with scenarios {
-  with_library(false, () => {
-    open_nile(shapes: shapes_with("dot dot hamza"))
+  sample.with_nile_open(shapes: shapes_with_components("dot dot hamza"), () => {
     before = send("b", "open nile\n")
-    close("a")
-    open_nile(shapes: shapes_with("dot hamza dot"))
+    write_file(sample.shapes_path, shapes_with_components("dot hamza dot"))
+    sample.restart_and_reopen()
     expect ask("have shape {before.words().list()[6]} 162") == ["error stale"]
   })
 }
@@ -713,14 +575,13 @@ const hyphen_rows = "shape; hyphen; ; o\nletter; 002D; hyphen"
 
 test "an invisible character doesn't hide a page break, and isn't sent" with scenarios {
   middle = each("\u{200f}---", "---\u{200f}", "-\u{61c}--", "\u{202b}--- \u{202c}")
-  shapes = sample_shapes + each(hyphen_rows, "")
-  with_library(false, () => {
-    open_nile(book: "font: naskh\nلا\n---\nلا\n", shapes: shapes)
+  shapes = sample.shapes_file + each(hyphen_rows, "")
+  sample.with_nile_open(book: "font: naskh\nلا\n---\nلا\n", shapes: shapes, () => {
     plain = send("b", "open nile\nread 1\nread 2\n")
     expect plain.starts_with("opened 2 ") and plain.count("\n139 + -\nلا\n\n") == 2
 
-    close("a")
-    open_nile(book: "font: naskh\nلا\n{middle}\nلا\n", shapes: shapes)
+    write_file(sample.book_path, "font: naskh\nلا\n{middle}\nلا\n")
+    sample.restart_and_reopen()
     expect send("c", "open nile\nread 1\nread 2\n") == plain
   })
 }
@@ -731,8 +592,7 @@ test "a line that isn't a page break keeps its invisible characters" with scenar
     ("----", "162 162 162 162"),
     ("---\u{64e}", "162 162 162 150"),
   )
-  with_library(false, () => {
-    write_sample(shapes: hyphen_rows)
+  sample.with_server_stopped(shapes: sample.shapes_file + hyphen_rows, () => {
     expect words_sent_for("لا\n{middle}\nلا") == "139 + - {words} - 139 + -"
   })
 }
@@ -740,9 +600,9 @@ test "a line that isn't a page break keeps its invisible characters" with scenar
 // The ten signs that go before a number.
 const signs = "\u{600}\u{601}\u{602}\u{603}\u{604}\u{605}\u{6dd}\u{890}\u{891}\u{8e2}"
 
-// The sign gets shape 162, and each kind of digit 1 gets 163.
-fn rows_for(sign: Char) -> Text {
-  """
+// The sample's font, in which the sign gets shape 162, and each kind of digit 1 gets 163.
+fn shapes_with_sign(sign: Char) -> Text {
+  sample.shapes_file + """
     shape; sign; ; o
     shape; one; ; o
     letter; {Int(sign).hex(4)}; sign
@@ -755,40 +615,34 @@ fn rows_for(sign: Char) -> Text {
 test "letters don't join or merge across a number's sign that has no joining row" with scenarios {
   sign = each(signs.char_list())
   (page, words) = each(("ب{sign}ب", "81 162 81 -"), ("\u{644}{sign}\u{627}", "57 162 11 -"))
-  with_library(false, () => {
-    write_sample(shapes: rows_for(sign))
+  sample.with_server_stopped(shapes: shapes_with_sign(sign), () => {
     expect words_sent_for(page) == words
   })
 }
 
 test "a joining row for a number's sign is believed" with scenarios {
-  with_library(false, () => {
-    write_sample(shapes: rows_for('\u{6dd}'), joining: "06DD; N; T; G")
+  joining = sample.joining_file + "06DD; N; T; G"
+  sample.with_server_stopped(shapes: shapes_with_sign('\u{6dd}'), joining: joining, () => {
     expect words_sent_for("ب\u{6dd}ب") == "83 162 82 -"
   })
 }
 
-// The words of each piece of a one-line page, in the font with an end-of-ayah sign.
-fn pieces_sent_for(line: Str, piece_size: Int, joining: Str = "") -> List<Text> {
-  write_sample(shapes: rows_for('\u{6dd}'), joining: joining)
-  words_by_piece(line, piece_size)
-}
-
 test "a piece ends earlier to keep an end-of-ayah sign with its number" with scenarios {
-  joining = each("", "06DD; N; U; G")
-  with_library(false, () => {
-    expect pieces_sent_for("لا ".repeat(85) + "\u{6dd}\u{661}", 256, joining)
+  joining = sample.joining_file + each("", "06DD; N; U; G")
+  sample.with_server_stopped(shapes: shapes_with_sign('\u{6dd}'), joining: joining, () => {
+    expect words_by_piece("لا ".repeat(85) + "\u{6dd}\u{661}", piece_size: 256)
       == ["139 + 156 ".repeat(85).trim(), "162 163 -"]
   })
 }
 
 test "a sign and its number may be longer than a piece, and other digits are cut" with scenarios {
   line = "\u{628} \u{6dd}\u{661}\u{6f1}1 \u{661}\u{661}"
-  (joining, pieces) = each(
+  (row, pieces) = each(
     ("", "81, 156, 162 163 163 163, 156, 163, 163, -"),
     ("06DD; N; T; G", "81, 156 162 163 163 163, 156, 163, 163, -"),
   )
-  with_library(false, () => {
-    expect pieces_sent_for(line, 1, joining).join(", ") == pieces
+  joining = sample.joining_file + row
+  sample.with_server_stopped(shapes: shapes_with_sign('\u{6dd}'), joining: joining, () => {
+    expect words_by_piece(line, piece_size: 1).join(", ") == pieces
   })
 }
