@@ -1,8 +1,26 @@
 // Starting the server and stopping it. Each other feature has its scenes in a file in scenes/.
-import server/scenarios { checkpoint, run_command, send_sigterm, write_file }
-import ./scenes/helpers/client { send }
-import ./scenes/helpers/machine { arguments, expect_no_start }
+import server/scenarios { checkpoint, remove_file, run_command, send_sigterm, write_file }
+import ./scenes/helpers/client { ask, send }
+import ./scenes/helpers/machine { arguments, expect_no_start, start_server }
+import ./scenes/helpers/sample
 import ./scenes/helpers/tiny
+
+test "a library may have no books" with scenarios {
+  machine.with_files([("library/books/gone.txt", "")], () => {
+    remove_file("library/books/gone.txt")  // This leaves its folder.
+    start_server()
+    expect ask("books\nopen nile") == ["books 0", "error no-such-book"]
+  })
+}
+
+test "the exit code is 1 for a library with no books/, and 2 for a bad option" with scenarios {
+  (options, exit_code) =
+    each(("--library library/fonts", 1), ("--library library --piece-size 0", 2), ("", 2))
+  sample.with_server_stopped(() => {
+    outcome = run_command("--listen 127.0.0.1:8090 {options}")
+    expect outcome.exit_code == exit_code and outcome.stdout == ""
+  })
+}
 
 test "a bad file stops the server from starting, and is named" with scenarios {
   (path, contents, problem) = each(

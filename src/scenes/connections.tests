@@ -2,7 +2,8 @@
 import tasks
 import server/scenarios { close, wait, write_bytes }
 import /src/model { Reader }
-import ./helpers/client { expect_bad_line, send }
+import ./helpers/client { ask, expect_bad_line, send }
+import ./helpers/sample
 import ./helpers/tiny
 
 fn door_reader() -> Reader { Reader(model.in_tiny_font(tiny.door_pages)) }
@@ -54,6 +55,30 @@ test "a line that isn't a command closes the connection" with scenarios {
     "cost 1 2 3",
   )
   tiny.with_server(() => { expect_bad_line(line) })
+}
+
+test "a page's or a piece's number may be 2^56, and a larger one makes a bad line" with scenarios {
+  (command, refusal) = each(
+    ("read ", "no-such-page"),
+    ("cost 1 ", "no-such-page"),
+    ("have text {sample.revision} ", "no-such-piece"),
+    ("forget text 0-", "no-such-piece"),
+    ("retry text ", "not-in-flight"),
+  )
+  sample.with_nile_open(() => {
+    expect ask("{command}72057594037927936") == ["error {refusal}"]
+    expect_bad_line("{command}72057594037927937")
+  })
+}
+
+test "a line may have extra spaces and zeros, up to 4,096 bytes" with scenarios {
+  sample.with_nile_open(() => {
+    expect ask(" read\t01  1 \r") == sample.first_page_pieces
+    expect ask("ack text 0 088080487\nack shape 139 7DF65730\nack shape 150 4f12b3d0")
+      == ["ready 1 0 1"]
+    expect ask("cost 1 1".pad_end(4096)) == ["cost text 0 0 shape 0 0"]
+    expect_bad_line("cost 1 1".pad_end(4097))
+  })
 }
 
 test "a silent reader is told why its connection ends" with scenarios {

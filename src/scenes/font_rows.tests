@@ -1,6 +1,6 @@
 // Which rows of a font stop the server, and how those that it accepts are drawn.
 import server/scenarios { write_file }
-import ./helpers/client { send }
+import ./helpers/client { ask, send, words_in }
 import ./helpers/machine { expect_no_start, start_server }
 import ./helpers/sample { words_sent_for }
 
@@ -101,4 +101,13 @@ test "a merge of a pair and a third letter stops the server, and the pair's own 
 test "a merge may come before its letter row, and be of punctuation" with scenarios {
   shapes = sample.shapes_file + "shape; x; ; o\nshape; xx; ; o\nmerge; x; x; xx\nletter; 0021; x"
   sample.with_server_stopped(shapes: shapes, () => { expect words_sent_for("!!") == "163 + -" })
+}
+
+test "a font that's cut short above its merges is served unmerged" with scenarios {
+  shapes = sample.shapes_file.lines().first_items(227).join("\n") + "\n"
+  sample.with_nile_open(shapes: shapes, () => {
+    expect ask("have text {sample.revision} 0") == ["error stale"]
+    expect ask(sample.have_all_shapes) == ["ok"]
+    expect words_in(send("a", "read 1 1\n")) == ["59 150 12 -"]
+  })
 }

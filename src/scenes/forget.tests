@@ -70,10 +70,24 @@ test "the page being read gets a forgotten piece again, and waits for it" with s
   })
 }
 
+test "a page that's ready before a `forget` is read has to be asked for again" with scenarios {
+  sample.with_nile_open(() => {
+    expect ask(sample.have_everything) == ["ok", "ok"]
+    expect ask("read 1\nforget text 0")
+      == ["ready 1 0 1", "ready 2 1 1", "ready 3 2 1", "ready 4 3 1", "ok"]
+    expect ask("cost 1") == ["cost text 1 19 shape 0 0"]
+    expect ask("read 1 1") == ["text 0 19 88080487"]
+    expect ask("ack text 0 88080487") == ["ready 1 0 1"]
+  })
+}
+
 test "a forgotten piece that's on its way still needs its answer" with scenarios {
   earlier = each("", "keep shape {fatha}\n")
-  (answer, reply) =
-    each(("retry shape 150", "shape 150 21 4f12b3d0"), ("ack shape 150 4f12b3d0", "ready 1 0 1"))
+  (answer, reply) = each(
+    ("retry shape 150", "shape 150 21 4f12b3d0"),
+    ("ack shape 150 00000000", "shape 150 21 4f12b3d0"),
+    ("ack shape 150 4f12b3d0", "ready 1 0 1"),
+  )
   sample.with_nile_open(() => {
     _ = ask("{earlier}read 1 1\nack text 0 88080487\nack shape 139 7df65730")
     expect ask("forget shape 150\ncost 1 1\nread 1 1") == ["ok", "cost text 0 0 shape 0 0"]

@@ -1,7 +1,8 @@
 // `have`, by which a reader lists the pieces that it holds.
 import server/scenarios { kill, start, write_file }
 import /src/tiny_font
-import ./helpers/client { pieces_in, send }
+import ./helpers/client { ask, pieces_in, send }
+import ./helpers/sample
 import ./helpers/tiny
 
 test "a reader that reconnects after a restart gets only what it lacks" with scenarios {
@@ -38,6 +39,17 @@ test "a list that names a piece that doesn't exist is refused whole" with scenar
     expect send("a", "have shape {tiny.edition} 19 24\nhave text {tiny.revision} 2-6\n")
       == "error no-such-piece\n".repeat(2)
     expect pieces_in(send("a", "read 2 2\n")) == ["text 2", "text 3", "shape 19", "shape 21"]
+  })
+}
+
+test "a list may be empty, and is stale unless it has exactly its own kind's version"
+    with scenarios {
+  sample.with_nile_open(() => {
+    expect ask("have shape {sample.edition}") == ["ok"]
+    expect ask("have shape {sample.revision}") == ["error stale"]
+    expect ask("have shape {sample.revision} 162") == ["error stale"]
+    expect ask("have shape {sample.edition.upper_ascii()} 139") == ["error stale"]
+    expect ask("cost 1 1") == ["cost text 1 19 shape 2 41"]
   })
 }
 

@@ -1,9 +1,21 @@
 // Which lines of a book end a page.
 import server/scenarios { write_file }
-import ./helpers/client { send }
+import ./helpers/client { ask, send }
 import ./helpers/sample { words_sent_for }
 
 const hyphen_rows = "shape; hyphen; ; o\nletter; 002D; hyphen"
+
+test "a page break at either end of a book adds a blank page, which has no pieces" with scenarios {
+  book = sample.book_file.replace("font: naskh\n", "font: naskh\n---\n") + "---\n"
+  sample.with_nile_open(book: book, () => {
+    expect send("b", "open nile\n")
+      == "opened 6 text {sample.revision} 4 shape {sample.edition} 162\n"
+    expect ask("read 1 1") == ["ready 1 0 0"]
+    expect ask("read 6") == ["ready 6 4 0"]
+    expect ask("cost 6") == ["cost text 0 0 shape 0 0"]
+    expect ask("read 2 2") == sample.first_page_pieces
+  })
+}
 
 test "an invisible character doesn't hide a page break, and isn't sent" with scenarios {
   middle = each("\u{200f}---", "---\u{200f}", "-\u{61c}--", "\u{202b}--- \u{202c}")

@@ -20,8 +20,15 @@ pub const edition = "183b2b3c1ee0170a"
 pub const have_all_shapes = "have shape {edition} 0-161"
 pub const have_everything = "{have_all_shapes}\nhave text {revision} 0-3"
 
-// The first page, and the fingerprints of its three pieces.
 pub const first_page = "ل\u{64e}ا\n"
+
+pub const first_page_pieces: List<Text> = [
+  "text 0 19 88080487",
+  "shape 139 20 7df65730",
+  "shape 150 21 4f12b3d0",
+]
+
+// The fingerprints of those three pieces.
 pub const first_text = "394b60df8b929736"
 pub const lam_alef = "33fa5bfe31078745"  // shape 139
 pub const fatha = "37e9a3ab5ee687d9"     // shape 150
