@@ -81,7 +81,7 @@ pub fn Reader.list_shapes(edit self, first: Int, last: Int) -> Text {
   @list("shape", "{first}-{last}")
 }
 
-// Keeps a piece that has come, and lists it, though it still owes an answer.
+// Stores a piece that has come, and lists it, though it still owes an answer.
 pub fn Reader.list_unanswered(edit self, at: Size) -> Text {
   piece = @unanswered[at]
   @held[(piece.kind, piece.number)] = piece.payload
@@ -136,8 +136,8 @@ pub fn Reader.expect_outline(edit self, number: Int, outline: Str) {
   @book.shapes[number].outline = outline
 }
 
-// Drops a shape from storage, as an app may between connections.
-pub fn Reader.forget_shape(edit self, number: Int) { @held.swap_remove(("shape", number)) }
+// Drops a shape from storage without telling the server, as an app may between connections.
+pub fn Reader.lose_shape(edit self, number: Int) { @held.swap_remove(("shape", number)) }
 
 // Throws those pieces away, with its copies of them. `payloads` has every piece of that kind, since
 // the reader may not know which number a copy has today. A span past the end has to be refused.
@@ -172,15 +172,15 @@ pub fn Reader.read(edit self, first_page: Int, last_page: Int? = none) -> Text {
 
 pub fn Reader.unanswered_count(self) -> Int { @unanswered.size }
 
-pub type Answer = keep | wrong_checksum | retry
+pub type Answer = acknowledge | wrong_checksum | retry
 
 pub fn Reader.answer(edit self, at: Size, answer: Answer) -> Text {
   Received { kind, number, checksum, payload } = @unanswered.remove(at)
-  if answer is not :keep { @kept.swap_remove((kind, fingerprint_of(payload))) }
+  if answer is not :acknowledge { @kept.swap_remove((kind, fingerprint_of(payload))) }
   match answer {
     :retry => "retry {kind} {number}\n"
     :wrong_checksum => "ack {kind} {number} {Int(checksum ^ 1).hex(8)}\n"
-    :keep => {
+    :acknowledge => {
       @held[(kind, number)] = payload
       "ack {kind} {number} {Int(checksum).hex(8)}\n"
     }

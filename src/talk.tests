@@ -23,9 +23,9 @@ type SmallSize = Int where 1 <= it <= 6
 // A u8 chooses among the pages, the shapes or the unanswered pieces.
 type Step =
   | answer(u8, Answer)
-  | keep_all
+  | acknowledge_all
   | turn_to(u8)
-  | reconnect(forgotten: u8?)
+  | reconnect(lost_shape: u8?)
   | list_shapes(u8, u8)
   | list_unanswered(u8)
   | list_wrongly(Kind, ListFault)
@@ -64,12 +64,12 @@ fn Link.connect(edit self, page_number: Int) {
   @send(@reader.connect("any") + @reader.read(page_number))
 }
 
-fn Link.keep_all(edit self) {
-  for _ in 0..@reader.unanswered_count() { @send(@reader.answer(0, :keep)) }
+fn Link.acknowledge_all(edit self) {
+  for _ in 0..@reader.unanswered_count() { @send(@reader.answer(0, :acknowledge)) }
 }
 
 fn Link.finish(edit self) {
-  while @reader.unanswered_count() > 0 { @keep_all() }
+  while @reader.unanswered_count() > 0 { @acknowledge_all() }
 }
 
 // Asks what the pages cost, and then reads them.
@@ -106,13 +106,13 @@ fn check_session(take setup: Setup, expected: Expected, steps: [Step]) {
       :answer(choice, answer) => {
         if count > 0 { link.send(link.reader.answer(Int(choice) % count, answer)) }
       }
-      :keep_all => link.keep_all()
+      :acknowledge_all => link.acknowledge_all()
       :turn_to(choice) => {
         first_page = 1 + Int(choice) % setup.pages.size
         link.send(link.reader.read(first_page))
       }
-      :reconnect(forgotten) => {
-        if forgotten is some(choice) { link.reader.forget_shape(Int(choice) % shape_count) }
+      :reconnect(lost_shape) => {
+        if lost_shape is some(choice) { link.reader.lose_shape(Int(choice) % shape_count) }
         link.connect(first_page)
       }
       :list_shapes(from, to) => {
@@ -217,7 +217,7 @@ test "a reader that forgets held and kept pieces partway through a page gets jus
     steps.push(if at == 0 { :turn_to(0) } else { :answer(choices[2], answer) })
   }
 
-  steps.push(:keep_all)
+  steps.push(:acknowledge_all)
   steps.push(:check_cost(0, 2))
   check_session(setup_of(made_up, piece_size), made_up.expected(), steps)
 }

@@ -14,7 +14,7 @@ fn read_on(connection: Str, take reader: Reader, first_page: Int) -> Reader {
   while not lines.is_empty() {
     reply = write_bytes(connection, lines, 1s)
     reader.receive(reply.bytes())
-    lines = List.filled_by(reader.unanswered_count(), _ => reader.answer(0, :keep)).join("")
+    lines = List.filled_by(reader.unanswered_count(), _ => reader.answer(0, :acknowledge)).join("")
     if reply.is_closed() { break }
   }
 
