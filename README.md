@@ -110,7 +110,7 @@ ready 4 3 1
 
 ## The protocol
 A command is a line of at most 4,096 bytes. Pages count from 1. A piece's KIND is `text` or `shape`,
-and its NUMBER counts from 0 within the book or the font. test/reader.py is a small client.
+and its NUMBER counts from 0 within the book or the font. test/helpers/reader.py is a small client.
 
 | The reader sends | The server |
 |-|-|

@@ -7,7 +7,7 @@ import ./protocol
 const base_bytes = 256 << 10
 
 // These allow for two pages, since a reader's page is kept until the next has been shaped.
-// test/crowded.py and test/scarce.py check that they're enough.
+// The scripts test/full_*.py check that they're enough.
 const bytes_per_character = 48
 const bytes_per_text_piece = 112
 const bytes_per_shape = 64

@@ -4,7 +4,8 @@ import pathlib
 import shutil
 import time
 
-from reader import Reader, server
+from helpers.reader import Reader
+from helpers.server import ADDRESS, server
 
 SAMPLE = pathlib.Path(__file__).resolve().parent.parent / "sample"
 LIBRARY = pathlib.Path("library")
@@ -40,7 +41,7 @@ def slowest_page(busy_lines):
     """Returns the seconds that it took, while each of the other readers sent `busy_lines`."""
     seconds = []
     with server(LIBRARY):
-        reader, *busy = readers = [Reader() for _ in range(1 + BUSY_COUNT)]
+        reader, *busy = readers = [Reader(ADDRESS) for _ in range(1 + BUSY_COUNT)]
         for each in readers:
             each.open("long")
 

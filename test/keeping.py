@@ -5,7 +5,8 @@ import os
 import pathlib
 import time
 
-from reader import Reader, fingerprint, server
+from helpers.reader import Reader, fingerprint
+from helpers.server import ADDRESS, server
 
 os.environ["STET_MEMORY"] = "512M"
 
@@ -36,7 +37,7 @@ def payload_of(page):
 
 
 def check_a_correction(old_pages, corrected):
-    reader = Reader()
+    reader = Reader(ADDRESS)
     reader.open("count")
     reader.copies["text"] = {fingerprint(each): each for each in map(payload_of, old_pages)}
     digits = reader.list_fingerprints("text", list(reader.copies["text"]))
@@ -63,7 +64,7 @@ def forget_the_book(reader):
 
 
 def check_turns(pages, busy_lines):
-    reader, *busy = readers = [Reader() for _ in range(1 + BUSY_COUNT)]
+    reader, *busy = readers = [Reader(ADDRESS) for _ in range(1 + BUSY_COUNT)]
     for each in readers:
         each.open("count")
 

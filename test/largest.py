@@ -6,7 +6,8 @@ import os
 import pathlib
 import time
 
-from reader import Reader, server
+from helpers.reader import Reader
+from helpers.server import ADDRESS, server
 
 # This makes room for 100 readers of the largest book. The test uses far less.
 os.environ["STET_MEMORY"] = "4G"
@@ -62,13 +63,13 @@ def read_texts(reader, book, first, last):
 
 
 def read_short_pages(first):
-    assert read_texts(Reader(), "long", first, first + 2) == [SHORT_PAGE] * 3
+    assert read_texts(Reader(ADDRESS), "long", first, first + 2) == [SHORT_PAGE] * 3
 
 
 def main():
     write_library()
     with server(LIBRARY, "--piece-size", "1"):
-        reader = Reader()
+        reader = Reader(ADDRESS)
         with timed("two of the largest pages"):
             assert read_texts(reader, "full", 15, 16) == [FULL_PAGE] * 2
             assert len(reader.held["shape"]) == MAX_SHAPES
@@ -77,7 +78,7 @@ def main():
             assert read_texts(reader, "full", 16, 16) == [FULL_PAGE]
 
         with timed("the cost of the largest book"):
-            newcomer = Reader()
+            newcomer = Reader(ADDRESS)
             newcomer.open("full")
             cost = newcomer.cost(1, 16)
             assert (cost["text"][0], cost["shape"][0]) == (MAX_TEXT_PIECES, MAX_SHAPES)
@@ -115,7 +116,7 @@ def main():
                 assert reader.receive() == ["ready", str(page + 1), str(55 * page), "55"]
 
         # This reader asks for the largest page over and over, and never reads it.
-        greedy = Reader()
+        greedy = Reader(ADDRESS)
         greedy.open("full")
         greedy.send("\n".join(["read 1"] * 100))
         with timed("100 readers beside a greedy one"):

@@ -4,7 +4,8 @@ presentation forms in Python's Unicode data."""
 import pathlib
 import unicodedata
 
-from reader import Reader, server
+from helpers.reader import Reader
+from helpers.server import ADDRESS, server
 
 SAMPLE = pathlib.Path(__file__).resolve().parent.parent / "sample"
 FORMS = {"<isolated>": "isol", "<final>": "fina", "<initial>": "init", "<medial>": "medi"}
@@ -42,7 +43,7 @@ def main():
     rows = (SAMPLE / "fonts/naskh/shapes.txt").read_text("utf-8").splitlines()
     names = [row.split("; ")[1] for row in rows if row.startswith("shape")]
     with server(SAMPLE, "--piece-size", "5"):
-        reader = Reader()  # It keeps its shapes from one book to the next.
+        reader = Reader(ADDRESS)  # It keeps its shapes from one book to the next.
         for path in sorted((SAMPLE / "books").iterdir()):
             pages = path.read_text("utf-8").split("\n", 1)[1].split("---\n")
             reader.open(path.stem)

@@ -4,7 +4,7 @@ each way. At every size on the way, it has to serve all that it lets in, or else
 import bisect
 import pathlib
 
-from filling import readers_served
+from helpers.crowds import readers_served
 
 # Each library takes 20 to 30 MB, so it can't fit in the least of these, and has to in the most.
 MEGABYTES = range(16, 80)

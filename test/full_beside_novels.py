@@ -4,7 +4,7 @@ import os
 import pathlib
 import shutil
 
-from filling import readers_served
+from helpers.crowds import readers_served
 
 SAMPLE = pathlib.Path(__file__).resolve().parent.parent / "sample"
 LINE = (SAMPLE / "books/nile.txt").read_text("utf-8").splitlines(keepends=True)[3]

@@ -1,34 +1,9 @@
-"""A reader for the scripts in this folder. It fails if the server breaks a rule."""
-import contextlib
+"""A small client, which fails if the server breaks a rule."""
 import hashlib
-import os
 import socket
-import subprocess
 import zlib
 
-ADDRESS = ("127.0.0.1", int(os.environ["PORT"]))
 MAX_LINE_BYTES = 4096
-
-
-class NotStarted(Exception):
-    """The server exited with 1, and printed nothing."""
-
-
-@contextlib.contextmanager
-def server(library, *flags, **options):
-    command = [os.environ["PROGRAM"], "--listen", "%s:%d" % ADDRESS, "--library", library, *flags]
-    with subprocess.Popen(command, stdout=subprocess.PIPE, **options) as process:
-        try:
-            line = process.stdout.readline()
-            if not line and process.wait() == 1:
-                raise NotStarted
-
-            assert line.startswith(b"listening"), "the server didn't start"
-            yield
-        finally:
-            process.terminate()
-
-    assert process.returncode == 0, "the server didn't stop cleanly"
 
 
 def fingerprint(payload):
@@ -40,14 +15,15 @@ class Full(Exception):
 
 
 class Reader:
-    def __init__(self):
+    def __init__(self, address):
+        self.address = address
         self.held = {"text": {}, "shape": {}}
         self.copies = {"text": {}, "shape": {}}  # payloads, by their fingerprints
         self.versions = {}
 
     def open(self, book):
         """Makes a new connection, and lists the pieces that are still good."""
-        self.socket = socket.create_connection(ADDRESS, timeout=50)
+        self.socket = socket.create_connection(self.address, timeout=50)
         self.socket.setsockopt(socket.IPPROTO_TCP, socket.TCP_NODELAY, 1)
         self.input = self.socket.makefile("rb")
         self.send(f"open {book}")
@@ -113,26 +89,26 @@ class Reader:
                 assert number == first + len(pages)
                 pages.append(self.draw(range(first_piece, first_piece + count)))
             elif kind == "same":
-                self.use_copy(*fields)
+                self.accept_same(*fields)
             else:
-                self.keep(kind, *fields)
+                self.accept_piece(kind, *fields)
 
         return pages
 
-    def keep(self, kind, number, size, checksum):
+    def accept_piece(self, kind, number, size, checksum):
         payload = self.input.read(int(size) + 1)[:-1]
         assert zlib.crc32(f"{kind} {number}\n".encode() + payload) == int(checksum, 16)
         self.copies[kind][fingerprint(payload)] = payload
         self.sent_in_full[kind][0] += 1
         self.sent_in_full[kind][1] += len(payload)
-        self.hold(kind, number, payload, checksum)
+        self.acknowledge(kind, number, payload, checksum)
 
-    def use_copy(self, kind, number, its_fingerprint):
+    def accept_same(self, kind, number, its_fingerprint):
         payload = self.copies[kind][its_fingerprint]
         checksum = zlib.crc32(f"{kind} {number}\n".encode() + payload)
-        self.hold(kind, number, payload, f"{checksum:08x}")
+        self.acknowledge(kind, number, payload, f"{checksum:08x}")
 
-    def hold(self, kind, number, payload, checksum):
+    def acknowledge(self, kind, number, payload, checksum):
         assert int(number) not in self.held[kind], f"{kind} {number} was sent again"
         words, rest = payload.decode().split("\n", 1)
         self.held[kind][int(number)] = (words.split(), rest)

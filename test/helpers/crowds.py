@@ -3,7 +3,8 @@ import os
 import pathlib
 import time
 
-from reader import Full, NotStarted, Reader, server
+from helpers.reader import Full, Reader
+from helpers.server import ADDRESS, NotStarted, server
 
 LOG = pathlib.Path("server.log")
 
@@ -43,7 +44,7 @@ def fill_and_read(piece_count, seconds_to_answer):
 
 def open_until_full():
     while True:
-        reader = Reader()
+        reader = Reader(ADDRESS)
         try:
             reader.open("b0")
         except Full:

@@ -1,9 +1,11 @@
 #!/usr/bin/env python3
-"""Fills the built server with readers. It has to turn them away before its memory runs out."""
+"""Fills the built server with readers whose pages, books or fonts are as large as they can be. It
+has to turn them away before its memory runs out."""
 import os
 import pathlib
 
-from reader import Full, Reader, fingerprint, server
+from helpers.reader import Full, Reader, fingerprint
+from helpers.server import ADDRESS, server
 
 os.environ["STET_MEMORY"] = "256M"
 
@@ -35,7 +37,7 @@ def fill(last_page):
     """Returns the readers that got in. Each has turned to the last page, and answered nothing."""
     readers = []
     while True:
-        reader = Reader()
+        reader = Reader(ADDRESS)
         try:
             reader.open("any")
         except Full:
