@@ -1,14 +1,11 @@
 #!/usr/bin/env python3
 """Checks that readers who keep the built server busy don't hold up another's pages."""
-import pathlib
-import shutil
 import time
 
+from helpers.libraries import book, sample, write_library
 from helpers.reader import Reader
 from helpers.server import ADDRESS, server
 
-SAMPLE = pathlib.Path(__file__).resolve().parent.parent / "sample"
-LIBRARY = pathlib.Path("library")
 PAGE = "عَلَى ضِفَّةِ النِّيلِ بَيْتٌ صَغِيرٌ، لَهُ بَابٌ أَزْرَقُ.\n" * 35
 PAGE_COUNT = 2000
 BUSY_COUNT = 100
@@ -37,10 +34,10 @@ def ask_the_cost(_):
     return ["cost 1"] * 9000
 
 
-def slowest_page(busy_lines):
+def slowest_page(library, busy_lines):
     """Returns the seconds that it took, while each of the other readers sent `busy_lines`."""
     seconds = []
-    with server(LIBRARY):
+    with server(library):
         reader, *busy = readers = [Reader(ADDRESS) for _ in range(1 + BUSY_COUNT)]
         for each in readers:
             each.open("long")
@@ -59,11 +56,9 @@ def slowest_page(busy_lines):
 
 
 def main():
-    shutil.copytree(SAMPLE, LIBRARY)
-    book = "font: naskh\n" + "---\n".join([PAGE] * PAGE_COUNT)
-    (LIBRARY / "books/long.txt").write_text(book, "utf-8")
+    library = write_library("library", sample() | book("long", "naskh", [PAGE] * PAGE_COUNT))
     loads = [repeat_a_read, leaf_through_the_book, reopen_a_held_book, ask_the_cost]
-    seconds = {load.__name__: slowest_page(load) for load in loads}
+    seconds = {load.__name__: slowest_page(library, load) for load in loads}
     assert max(seconds.values()) < MAX_SECONDS, seconds
 
 

@@ -1,19 +1,17 @@
 #!/usr/bin/env python3
 """Checks that the built server takes only the readers that it can serve beside many novels."""
 import os
-import pathlib
 import shutil
 
 from helpers.crowds import readers_served
+from helpers.libraries import book, sample, write_library
 
-SAMPLE = pathlib.Path(__file__).resolve().parent.parent / "sample"
-LINE = (SAMPLE / "books/nile.txt").read_text("utf-8").splitlines(keepends=True)[3]
+LINE = sample()["books/nile.txt"].splitlines(keepends=True)[3]
 
 
-def write_library(book_count, page_count, line_count):
-    library = shutil.copytree(SAMPLE, pathlib.Path(f"{book_count}-novels"))
-    pages = [LINE * line_count] * page_count
-    (library / "books/b0.txt").write_text("font: naskh\n" + "---\n".join(pages), "utf-8")
+def write_novels(book_count, pages):
+    """They're all links to one file, to spare the disk."""
+    library = write_library(f"{book_count}-novels", sample() | book("b0", "naskh", pages))
     for number in range(1, book_count):
         os.link(library / "books/b0.txt", library / f"books/b{number}.txt")
 
@@ -21,7 +19,7 @@ def write_library(book_count, page_count, line_count):
 
 
 def served(book_count, megabytes=256, page_count=400, line_count=35, piece_count=9):
-    library = write_library(book_count, page_count, line_count)
+    library = write_novels(book_count, [LINE * line_count] * page_count)
     count = readers_served(library, megabytes, piece_count, seconds_to_answer=2)
     print(f"{library} in {megabytes}M: {count} readers")
     shutil.rmtree(library)

@@ -2,9 +2,9 @@
 """Searches for the least memory that the built server starts in, with libraries that are large in
 each way. At every size on the way, it has to serve all that it lets in, or else refuse to start."""
 import bisect
-import pathlib
 
 from helpers.crowds import readers_served
+from helpers.libraries import book, font, write_library
 
 # Each library takes 20 to 30 MB, so it can't fit in the least of these, and has to in the most.
 MEGABYTES = range(16, 80)
@@ -12,20 +12,10 @@ MEGABYTES = range(16, 80)
 FONT = ["shape; x; ; o", "letter; 78; x"]
 
 
-def book(name, pages, font_name="plain"):
-    return {f"books/{name}.txt": f"font: {font_name}\n" + "\n---\n".join(pages) + "\n"}
-
-
-def font(name, rows):
-    return {f"fonts/{name}/joining.txt": "", f"fonts/{name}/shapes.txt": "\n".join(rows)}
-
-
 def check(name, bulk, page="x" * 2000, rows=(), piece_size=256):
     """`bulk` has the files that fill the memory. Readers ask for `page`, in a font with `rows`."""
-    library = pathlib.Path(name)
-    for path, text in (bulk | book("b0", [page]) | font("plain", [*FONT, *rows])).items():
-        (library / path).parent.mkdir(parents=True, exist_ok=True)
-        (library / path).write_text(text, "utf-8")
+    wanted = book("b0", "plain", [page + "\n"]) | font("plain", [*FONT, *rows])
+    library = write_library(name, bulk | wanted)
 
     def starts(megabytes):
         return readers_served(library, megabytes, len(page) // piece_size + 1, piece_size) > 0
@@ -35,11 +25,11 @@ def check(name, bulk, page="x" * 2000, rows=(), piece_size=256):
     print(f"{name}: starts in {MEGABYTES[least]}M")
 
 
-LONG_PAGES = book("long", ["x" * 60_000] * 150)
-SHORT_PAGES = book("short", ["x"] * 200_000)
+LONG_PAGES = book("long", "plain", ["x" * 60_000 + "\n"] * 150)
+SHORT_PAGES = book("short", "plain", ["x\n"] * 200_000)
 TITLES = {f"books/title-{number}.txt": "font: plain\nx\n" for number in range(30_000)}
 LARGE_FONT = font("large", [f"shape; s{number}; ; {'o' * 60_000}" for number in range(400)])
-LARGE_FONT |= book("blank", [], "large")
+LARGE_FONT |= book("blank", "large", ["\n"])
 
 check("long-pages", LONG_PAGES)
 check("short-pages", SHORT_PAGES)
@@ -57,5 +47,5 @@ check("many-shapes", LARGE_FONT, page="y", rows=PART_ROWS + ["letter; 79; y"])
 check("many-repeats", LARGE_FONT, page="y", rows=[f"shape; y; {'x ' * 65_536}; o", "letter; 79; y"])
 
 # Loading stops when the memory is full, so the reason given isn't this later book.
-pathlib.Path("large-font/books/wrong.txt").write_text("no font")
+write_library("large-font", {"books/wrong.txt": "no font"})
 assert readers_served("large-font", MEGABYTES[0], piece_count=8) == 0

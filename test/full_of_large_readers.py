@@ -2,8 +2,8 @@
 """Fills the built server with readers whose pages, books or fonts are as large as they can be. It
 has to turn them away before its memory runs out."""
 import os
-import pathlib
 
+from helpers.libraries import book, font, write_library
 from helpers.reader import Full, Reader, fingerprint
 from helpers.server import ADDRESS, server
 
@@ -17,20 +17,6 @@ LARGE_FONT = [f"shape; {part}; ; o" for part in PARTS]
 LARGE_FONT += [f"shape; x; {' '.join(PARTS)}; o", "letter; 78; x", "letter; 79; part0"]
 
 FULL_PAGE = "x" * 65_535 + "\n"
-
-
-def write_library(name, shapes, pages):
-    library = pathlib.Path(name)
-    files = {
-        "fonts/any/joining.txt": "",
-        "fonts/any/shapes.txt": "\n".join(shapes),
-        "books/any.txt": "font: any\n" + "---\n".join(pages),
-    }
-    for path, text in files.items():
-        (library / path).parent.mkdir(parents=True, exist_ok=True)
-        (library / path).write_text(text)
-
-    return library
 
 
 def fill(last_page):
@@ -51,7 +37,8 @@ def fill(last_page):
 
 
 def check(name, min_readers, pages, shapes=SMALL_FONT, piece_size=256):
-    with server(write_library(name, shapes, pages), "--piece-size", str(piece_size)):
+    library = write_library(name, font("any", shapes) | book("any", "any", pages))
+    with server(library, "--piece-size", str(piece_size)):
         readers = fill(len(pages))
         print(f"{name}: {len(readers)} readers")
         assert len(readers) >= min_readers

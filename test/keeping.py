@@ -2,33 +2,22 @@
 """Runs `keep`, `cost` and `forget` through the built server, on a book with the most pages and
 pieces, which all differ."""
 import os
-import pathlib
 import time
 
+from helpers.libraries import book, font, write_library
 from helpers.reader import Reader, fingerprint
 from helpers.server import ADDRESS, server
 
 os.environ["STET_MEMORY"] = "512M"
 
-LIBRARY = pathlib.Path("library")
 PAGE_COUNT = 1 << 20
 BUSY_COUNT = 100
 
 # If readers take turns, a page takes a few milliseconds for each busy one.
 MAX_SECONDS = 3
 
-
-def write_library(pages):
-    """Each hex digit's shape has that digit's value as its number."""
-    rows = [f"shape; s{n}; ; o{n}\nletter; {ord(f'{n:x}'):x}; s{n}" for n in range(16)]
-    files = {
-        "fonts/hex/joining.txt": "",
-        "fonts/hex/shapes.txt": "\n".join(rows),
-        "books/count.txt": "font: hex\n" + "---\n".join(pages),
-    }
-    for path, text in files.items():
-        (LIBRARY / path).parent.mkdir(parents=True, exist_ok=True)
-        (LIBRARY / path).write_text(text)
+# Each hex digit's shape has that digit's value as its number.
+HEX_ROWS = [f"shape; s{n}; ; o{n}\nletter; {ord(f'{n:x}'):x}; s{n}" for n in range(16)]
 
 
 def payload_of(page):
@@ -81,12 +70,13 @@ def check_turns(pages, busy_lines):
 
 def main():
     old_pages, corrected = [f"{n:05x}\n" for n in range(PAGE_COUNT)], "c0ffee\n"
-    write_library(old_pages[:-1] + [corrected])
-    with server(LIBRARY):
+    new_pages = old_pages[:-1] + [corrected]
+    library = write_library("library", font("hex", HEX_ROWS) | book("count", "hex", new_pages))
+    with server(library):
         check_a_correction(old_pages, corrected)
         check_turns(old_pages, ask_the_cost)
 
-    with server(LIBRARY):
+    with server(library):
         check_turns(old_pages, forget_the_book)
 
 

@@ -3,9 +3,9 @@
 import concurrent.futures
 import contextlib
 import os
-import pathlib
 import time
 
+from helpers.libraries import book, font, write_library
 from helpers.reader import Reader
 from helpers.server import ADDRESS, server
 
@@ -14,7 +14,6 @@ os.environ["STET_MEMORY"] = "4G"
 
 MAX_SHAPES = MAX_PAGE_BYTES = MAX_OUTLINE_BYTES = 1 << 16
 MAX_TEXT_PIECES = 1 << 20
-LIBRARY = pathlib.Path("library")
 
 # At one character to a piece, this page has the most pieces, and its x needs every shape.
 FULL_PAGE = "x" * (MAX_PAGE_BYTES - 1) + "\n"
@@ -26,28 +25,23 @@ SHORT_PAGE_COUNT = MAX_TEXT_PIECES // 55
 NOTHING = {"text": [0, 0], "shape": [0, 0]}
 
 
-def write(path, text):
-    (LIBRARY / path).parent.mkdir(parents=True, exist_ok=True)
-    (LIBRARY / path).write_text(text, "utf-8")
-
-
-def write_library():
+def large_font():
     last = MAX_SHAPES - 1
     rows = [f"shape; s{n}; ; {'o' * MAX_OUTLINE_BYTES}" for n in range(100)]
     rows += [f"shape; s{n}; s{n - 1}; {'o' * 200}" for n in range(100, last)]
     rows += [f"shape; s{last}; {' '.join(f's{n}' for n in range(last))}; o"]
     rows += [f"letter; 78; s{last}", "letter; 628; s0; s1; s2; s3"]
     rows += ["letter; 64E; s4", "letter; 20; s5", "letter; 6DD; s6", "letter; 31; s7"]
-    write("fonts/large/shapes.txt", "\n".join(rows))
-    write("fonts/large/joining.txt", "0628; BEH; D; BEH")
-    books = {
-        "full": [FULL_PAGE] * (MAX_TEXT_PIECES // MAX_PAGE_BYTES),
-        "marked": [MARKED_PAGE],
-        "number": [NUMBER_PAGE],
-        "long": [SHORT_PAGE] * SHORT_PAGE_COUNT,
-    }
-    for name, pages in books.items():
-        write(f"books/{name}.txt", "font: large\n" + "---\n".join(pages))
+    return font("large", rows, joining="0628; BEH; D; BEH")
+
+
+def large_books():
+    return (
+        book("full", "large", [FULL_PAGE] * (MAX_TEXT_PIECES // MAX_PAGE_BYTES))
+        | book("marked", "large", [MARKED_PAGE])
+        | book("number", "large", [NUMBER_PAGE])
+        | book("long", "large", [SHORT_PAGE] * SHORT_PAGE_COUNT)
+    )
 
 
 @contextlib.contextmanager
@@ -57,8 +51,8 @@ def timed(what):
     print(f"{what}: {time.monotonic() - start:.2f} s")
 
 
-def read_texts(reader, book, first, last):
-    reader.open(book)
+def read_texts(reader, book_name, first, last):
+    reader.open(book_name)
     return [text for text, _ in reader.read(first, last)]
 
 
@@ -67,8 +61,8 @@ def read_short_pages(first):
 
 
 def main():
-    write_library()
-    with server(LIBRARY, "--piece-size", "1"):
+    library = write_library("library", large_font() | large_books())
+    with server(library, "--piece-size", "1"):
         reader = Reader(ADDRESS)
         with timed("two of the largest pages"):
             assert read_texts(reader, "full", 15, 16) == [FULL_PAGE] * 2

@@ -1,13 +1,12 @@
 #!/usr/bin/env python3
 """Reads the sample books from the built server, and checks each letter's shape against the
 presentation forms in Python's Unicode data."""
-import pathlib
 import unicodedata
 
+from helpers.libraries import SAMPLE
 from helpers.reader import Reader
 from helpers.server import ADDRESS, server
 
-SAMPLE = pathlib.Path(__file__).resolve().parent.parent / "sample"
 FORMS = {"<isolated>": "isol", "<final>": "fina", "<initial>": "init", "<medial>": "medi"}
 
 
