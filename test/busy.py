@@ -2,13 +2,12 @@
 """Checks that readers who keep the built server busy don't hold up another's pages."""
 import time
 
+from helpers.crowds import open_beside_busy_readers, slowest_page
 from helpers.libraries import book, sample, write_library
-from helpers.reader import Reader
-from helpers.server import ADDRESS, server
+from helpers.server import server
 
 PAGE = "عَلَى ضِفَّةِ النِّيلِ بَيْتٌ صَغِيرٌ، لَهُ بَابٌ أَزْرَقُ.\n" * 35
 PAGE_COUNT = 2000
-BUSY_COUNT = 100
 
 # If readers take turns, a page takes about a millisecond for each busy one.
 MAX_SECONDS = 3
@@ -34,32 +33,20 @@ def ask_the_cost(_):
     return ["cost 1"] * 9000
 
 
-def slowest_page(library, busy_lines):
-    """Returns the seconds that it took, while each of the other readers sent `busy_lines`."""
-    seconds = []
+def check_turns(library, busy_lines):
     with server(library):
-        reader, *busy = readers = [Reader(ADDRESS) for _ in range(1 + BUSY_COUNT)]
-        for each in readers:
-            each.open("long")
-
-        for each in busy:
-            each.send("\n".join(busy_lines(each)))
-
+        reader, busy = open_beside_busy_readers("long", busy_lines)
         time.sleep(0.5)  # By now, they've all begun.
-        for number in range(1, 21):
-            start = time.monotonic()
-            [(text, _)] = reader.read(number, number)
-            seconds.append(time.monotonic() - start)
-            assert text == PAGE
+        seconds = slowest_page(reader, [PAGE] * 20)
 
-    return round(max(seconds), 2)
+    print(f"a page beside {len(busy)} who {busy_lines.__name__}: {seconds:.2f} s")
+    assert seconds < MAX_SECONDS
 
 
 def main():
     library = write_library("library", sample() | book("long", "naskh", [PAGE] * PAGE_COUNT))
-    loads = [repeat_a_read, leaf_through_the_book, reopen_a_held_book, ask_the_cost]
-    seconds = {load.__name__: slowest_page(library, load) for load in loads}
-    assert max(seconds.values()) < MAX_SECONDS, seconds
+    for busy_lines in [repeat_a_read, leaf_through_the_book, reopen_a_held_book, ask_the_cost]:
+        check_turns(library, busy_lines)
 
 
 main()

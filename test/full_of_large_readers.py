@@ -3,9 +3,10 @@
 has to turn them away before its memory runs out."""
 import os
 
+from helpers.crowds import open_until_full
 from helpers.libraries import book, font, write_library
-from helpers.reader import Full, Reader, fingerprint
-from helpers.server import ADDRESS, server
+from helpers.reader import fingerprint
+from helpers.server import server
 
 os.environ["STET_MEMORY"] = "256M"
 
@@ -19,27 +20,22 @@ LARGE_FONT += [f"shape; x; {' '.join(PARTS)}; o", "letter; 78; x", "letter; 79; 
 FULL_PAGE = "x" * 65_535 + "\n"
 
 
-def fill(last_page):
-    """Returns the readers that got in. Each has turned to the last page, and answered nothing."""
-    readers = []
-    while True:
-        reader = Reader(ADDRESS)
-        try:
-            reader.open("any")
-        except Full:
-            return readers
-
-        reader.send(f"read 1\nread {last_page}\nopen any")
-        while (reply := reader.receive()) != ["error", "already-open"]:
-            reader.input.read(int(reply[2]) + 1)
-
-        readers.append(reader)
+def turn_to(reader, last_page):
+    """The reader asks for the first page and then the last, and answers nothing."""
+    # The refusal of this `open` shows that the server has sent all that it will.
+    reader.send(f"read 1\nread {last_page}\nopen any")
+    while (reply := reader.receive()) != ["error", "already-open"]:
+        reader.receive_payload(int(reply[2]))
 
 
 def check(name, min_readers, pages, shapes=SMALL_FONT, piece_size=256):
     library = write_library(name, font("any", shapes) | book("any", "any", pages))
     with server(library, "--piece-size", str(piece_size)):
-        readers = fill(len(pages))
+        readers = []
+        for reader in open_until_full("any"):
+            turn_to(reader, len(pages))
+            readers.append(reader)
+
         print(f"{name}: {len(readers)} readers")
         assert len(readers) >= min_readers
 

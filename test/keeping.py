@@ -2,8 +2,8 @@
 """Runs `keep`, `cost` and `forget` through the built server, on a book with the most pages and
 pieces, which all differ."""
 import os
-import time
 
+from helpers.crowds import open_beside_busy_readers, slowest_page
 from helpers.libraries import book, font, write_library
 from helpers.reader import Reader, fingerprint
 from helpers.server import ADDRESS, server
@@ -11,7 +11,6 @@ from helpers.server import ADDRESS, server
 os.environ["STET_MEMORY"] = "512M"
 
 PAGE_COUNT = 1 << 20
-BUSY_COUNT = 100
 
 # If readers take turns, a page takes a few milliseconds for each busy one.
 MAX_SECONDS = 3
@@ -53,19 +52,10 @@ def forget_the_book(reader):
 
 
 def check_turns(pages, busy_lines):
-    reader, *busy = readers = [Reader(ADDRESS) for _ in range(1 + BUSY_COUNT)]
-    for each in readers:
-        each.open("count")
-
-    for each in busy:
-        each.send("\n".join(busy_lines(each)))
-
-    for number in range(1, 6):
-        start = time.monotonic()
-        [(text, _)] = reader.read(number, number)
-        seconds = time.monotonic() - start
-        print(f"a page beside {BUSY_COUNT} who {busy_lines.__name__}: {seconds:.2f} s")
-        assert text == pages[number - 1] and seconds < MAX_SECONDS
+    reader, busy = open_beside_busy_readers("count", busy_lines)
+    seconds = slowest_page(reader, pages[:5])
+    print(f"a page beside {len(busy)} who {busy_lines.__name__}: {seconds:.2f} s")
+    assert seconds < MAX_SECONDS
 
 
 def main():

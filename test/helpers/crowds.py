@@ -1,4 +1,4 @@
-"""Fills the built server with readers, and checks that it serves each one that it let in."""
+"""Puts many readers on the built server, either to fill it or to keep it busy."""
 import os
 import pathlib
 import time
@@ -7,6 +7,7 @@ from helpers.reader import Full, Reader
 from helpers.server import ADDRESS, NotStarted, server
 
 LOG = pathlib.Path("server.log")
+BUSY_COUNT = 100
 
 
 def readers_served(library, megabytes, piece_count, piece_size=256, seconds_to_answer=0):
@@ -25,7 +26,7 @@ def readers_served(library, megabytes, piece_count, piece_size=256, seconds_to_a
 
 
 def fill_and_read(piece_count, seconds_to_answer):
-    readers = list(open_until_full())
+    readers = list(open_until_full("b0"))
     assert readers, "the server started, and let nobody in"
     for reader in readers:
         reader.send("read 1 1")
@@ -42,12 +43,38 @@ def fill_and_read(piece_count, seconds_to_answer):
     return len(readers)
 
 
-def open_until_full():
+def open_until_full(book_name):
+    """Yields each reader that gets in."""
     while True:
         reader = Reader(ADDRESS)
         try:
-            reader.open("b0")
+            reader.open(book_name)
         except Full:
             return
 
         yield reader
+
+
+def open_beside_busy_readers(book_name, busy_lines):
+    """Returns a reader, and the others, who have each sent `busy_lines`. They stay connected only
+    while the caller keeps them."""
+    reader, *busy = readers = [Reader(ADDRESS) for _ in range(1 + BUSY_COUNT)]
+    for each in readers:
+        each.open(book_name)
+
+    for each in busy:
+        each.send("\n".join(busy_lines(each)))
+
+    return reader, busy
+
+
+def slowest_page(reader, pages):
+    """Reads the book's first pages, which have to be these. Returns the slowest one's seconds."""
+    seconds = []
+    for number, page in enumerate(pages, 1):
+        start = time.monotonic()
+        [(text, _)] = reader.read(number, number)
+        seconds.append(time.monotonic() - start)
+        assert text == page
+
+    return max(seconds)

@@ -96,7 +96,7 @@ class Reader:
         return pages
 
     def accept_piece(self, kind, number, size, checksum):
-        payload = self.input.read(int(size) + 1)[:-1]
+        payload = self.receive_payload(int(size))
         assert zlib.crc32(f"{kind} {number}\n".encode() + payload) == int(checksum, 16)
         self.copies[kind][fingerprint(payload)] = payload
         self.sent_in_full[kind][0] += 1
@@ -130,3 +130,6 @@ class Reader:
 
     def receive(self):
         return self.input.readline().decode().split()
+
+    def receive_payload(self, size):
+        return self.input.read(size + 1)[:-1]
