@@ -1,3 +1,4 @@
+// Runs generated sessions against the model reader.
 import ./book
 import ./font
 import ./joining
@@ -52,8 +53,7 @@ type Link { shelf: Library, reader: Reader, session: Delivery? = none }
 fn Link.send(edit self, lines: Str) {
   for line in lines.lines() {
     command = protocol.parse_command(line) else panic("the reader sent {line}")
-    reply = run_command(command, @shelf, edit @session) catch refusal { :text(refusal.line()) }
-    @reader.receive(text_of(reply, @session))
+    if reply_to(command, @shelf, edit @session, () => {}) is some(reply) { @reader.receive(reply) }
     edit open = @session else panic("the reader begins by opening a book")
     while open.next_message() is some(message) { @reader.receive(protocol.encode(message)) }
   }
