@@ -1,7 +1,6 @@
 // Loads the publisher's folder. That happens once, at the start, and nothing changes it afterward.
 import io
 import ./book { Book }
-import ./capacity
 import ./cutting { PieceSize }
 import ./font { Font }
 import ./joining
@@ -17,7 +16,7 @@ BadFile is Shown {
 }
 
 // A font is loaded once, however many books name it.
-pub fn load(folder: Path, piece_size: PieceSize) -> Library {
+pub fn load<E>(folder: Path, piece_size: PieceSize, after_each_book: fn() fails E) -> Library {
   var books = Map<Text, Frozen<Book>>(), fonts = Map<Text, Frozen<Font>>()
   for file_name in io.list_names("{folder}/books") {
     if file_name.starts_with(".") { continue }
@@ -36,7 +35,7 @@ pub fn load(folder: Path, piece_size: PieceSize) -> Library {
     typeface = fonts[source.font_name]
     loaded = book.new(source, typeface, piece_size) catch invalid { fail bad_file(path, invalid) }
     books[name] = Frozen.of(loaded)
-    capacity.check_while_loading()
+    after_each_book()
   }
 
   Library { books }

@@ -4,6 +4,7 @@ import cli
 import net
 import tasks
 import server/listener
+import ./capacity
 import ./cutting { PieceSize }
 import ./library
 import ./talk
@@ -17,11 +18,13 @@ data Options is cli.Cli {
 // The exit code is 2 for a bad option, and 1 for any other failure.
 fn main() {
   Options { listen: address, library: folder, piece_size } = cli.read<Options>("letters")
-  shelf = library.load(folder.path(), piece_size)
+  shelf = library.load(folder.path(), piece_size, after_each_book: capacity.check_while_loading)
+  var listener_options = talk.options()
+  capacity.limit_readers(edit listener_options, shelf)
   has_listened = listener.serve(
     address.host,
     address.port,
-    talk.options(shelf),
+    listener_options,
     port => Console.line("listening on {address.line_with_port(port)}"),
     connection => talk.handle_connection(edit connection, shelf),
     talk.send_goodbye,

@@ -2,18 +2,15 @@
 import net
 import tasks
 import server/listener
-import ./capacity
 import ./commands
 import ./delivery { Delivery }
-import ./footprint
 import ./library { Library }
 import ./protocol
 
-pub fn options(shelf: Library) -> listener.Options {
-  var chosen = listener.Options {
+pub fn options() -> listener.Options {
+  listener.Options {
     shutdown_timeout: 4s,
     files_per_connection: 0,
-    memory_per_connection: footprint.of_connection(shelf),
 
     // Turning between the largest pages takes about 12 MB.
     limits: tasks.Limits { cpu: :per_slice(10s), memory: 32 << 20 },
@@ -21,13 +18,6 @@ pub fn options(shelf: Library) -> listener.Options {
     // Readers take turns. In the listener's queue, one could wait 100 ms for each that's busy.
     queues_new_callers: false,
   }
-
-  // The listener would give readers half of the memory, however much of it the library has taken.
-  if capacity.max_readers(chosen.memory_per_connection, footprint.of_a_turn(shelf)) is some(count) {
-    chosen.max_connections = min(count, chosen.effective_max_connections())
-  }
-
-  chosen
 }
 
 pub fn handle_connection(edit connection: listener.Connection, shelf: Library) {
