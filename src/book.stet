@@ -201,7 +201,7 @@ pub fn Book.page(self, number: Int) -> Page {
   claim terminates
 
   // Wherever the pieces are cut, they have the glyphs of the page as it's shaped in one go.
-  claim cutting.joined(result.text)
+  claim cutting.all_glyphs_of(result.text)
     == shaping.shape_page(@font, @pages[number - 1].text.char_list())
   claim identical(result.font, @font) and result.first_piece == @pages[number - 1].first_piece
   claim result.first_piece + result.text.size == end_of(@pages, number - 1, @text_piece_count)

@@ -1,7 +1,7 @@
 // Cuts a page's text into pieces. The page is shaped first, and each piece carries its own glyphs,
 // so a cut can't change a letter's form, even in the middle of a word.
 import unicode
-import ./joining { is_vowel_mark }
+import ./joining { is_arabic_combining_mark }
 import ./shaping { Glyph, has_whole_pairs, is_pair }
 
 // A number of characters.
@@ -46,18 +46,19 @@ fn stays_with_previous(glyph: Glyph) -> Bool {
     or glyph.joining_type is :transparent
     or glyph.char == tatweel
     or unicode.is_default_ignorable(glyph.char)
-    or is_mark(glyph.char)
+    or joining.is_combining_mark(glyph.char)
+    or is_mark_encoded_as_letter(glyph.char)
 }
 
 // Unicode calls some of Arabic's vowel marks letters, since they take up room on the line.
-fn is_mark(char: Char) -> Bool {
+fn is_mark_encoded_as_letter(char: Char) -> Bool {
   match char {
     '\u{6e5}' | '\u{6e6}' | '\u{8c9}' => true  // the Quran's small waw and yehs
 
     // The presentation forms of marks.
     '\u{fc5e}'..='\u{fc63}' | '\u{fcf2}'..='\u{fcf4}' => true
     '\u{fe70}'..='\u{fe72}' | '\u{fe74}' | '\u{fe76}'..='\u{fe7f}' => true
-    else => unicode.category(char) is :nonspacing_mark | :spacing_mark | :enclosing_mark
+    else => false
   }
 }
 
@@ -65,7 +66,7 @@ fn is_mark(char: Char) -> Bool {
 pub spec fn keeps_marks(pieces: [TextPiece]) -> Bool {
   every at in 1..pieces.size {
     pieces[at].glyphs.first() is some(glyph)
-      and not is_vowel_mark(glyph.char)
+      and not is_arabic_combining_mark(glyph.char)
       and glyph.char is not '\u{200c}' | '\u{200d}'
       and has_each_marks_letter(pieces[at].glyphs)
   }
@@ -73,7 +74,7 @@ pub spec fn keeps_marks(pieces: [TextPiece]) -> Bool {
 
 spec fn has_each_marks_letter(glyphs: [Glyph]) -> Bool {
   every at, glyph in glyphs {
-    if is_vowel_mark(glyph.char) {
+    if is_arabic_combining_mark(glyph.char) {
       any before in 0..at { can_own_marks(glyphs[before].char) }
     }
   }
@@ -81,7 +82,9 @@ spec fn has_each_marks_letter(glyphs: [Glyph]) -> Bool {
 
 // A mark belongs to the nearest such character before it. A tatweel only stretches its letter.
 spec fn can_own_marks(char: Char) -> Bool {
-  not is_vowel_mark(char) and char != '\u{640}' and not unicode.is_default_ignorable(char)
+  not is_arabic_combining_mark(char)
+    and char != '\u{640}'
+    and not unicode.is_default_ignorable(char)
 }
 
 // No piece takes a digit from the sign that encloses or spans it.
@@ -104,20 +107,20 @@ fn is_digit(char: Char) -> Bool {
   char is '0'..='9' | '\u{660}'..='\u{669}' | '\u{6f0}'..='\u{6f9}'
 }
 
-pub spec fn joined(pieces: [TextPiece]) -> [Glyph] {
+pub spec fn all_glyphs_of(pieces: [TextPiece]) -> [Glyph] {
   claim every piece in pieces {
     every glyph in piece.glyphs { result.has(glyph) }
   }
 
   last = pieces.last() else return []
-  joined(pieces[..pieces.size - 1]) + last.glyphs
+  all_glyphs_of(pieces[..pieces.size - 1]) + last.glyphs
 }
 
 // A piece has at most `size` characters, unless a letter with its marks, or a sign with its number,
 // has more than that.
 pub fn cut(glyphs: [Glyph], size: PieceSize) -> List<TextPiece> {
   // Nothing is lost, repeated or changed.
-  claim joined(result) == glyphs
+  claim all_glyphs_of(result) == glyphs
   claim every piece in result { not piece.glyphs.is_empty() }
   claim every at in 1..result.size { not stays_with_previous(result[at].glyphs[0]) }
   claim keeps_marks(result)

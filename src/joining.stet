@@ -60,8 +60,12 @@ fn required_type(char: Char) -> JoiningType? {
 
   if char is '\n' | ' ' or char == zero_width_non_joiner { return :non_joining }
   if char == zero_width_joiner { return :join_causing }
-  is_mark = unicode.category(char) is :nonspacing_mark | :spacing_mark | :enclosing_mark
-  if is_mark and is_in_arabic_block(char) { :transparent } else { none }
+  if is_combining_mark(char) and is_in_arabic_block(char) { :transparent } else { none }
+}
+
+// It may be of any script.
+pub fn is_combining_mark(char: Char) -> Bool {
+  unicode.category(char) is :nonspacing_mark | :spacing_mark | :enclosing_mark
 }
 
 fn is_in_arabic_block(char: Char) -> Bool {
@@ -82,7 +86,7 @@ pub fn goes_before_number(char: Char) -> Bool {
 
 // Every combining mark in Unicode's Arabic blocks. They're written out, so that the claims don't
 // rest on the joining table, or on the categories that the code looks up.
-pub spec fn is_vowel_mark(char: Char) -> Bool {
+pub spec fn is_arabic_combining_mark(char: Char) -> Bool {
   match char {
     '\u{64b}'..='\u{652}' => true              // the tanwin, fatha, damma, kasra, shadda and sukun
     '\u{653}'..='\u{655}' => true              // the madda, and the hamzas above and below
@@ -107,7 +111,7 @@ pub spec fn is_gap(char: Char) -> Bool { char is '\n' | ' ' | '\u{200c}' }
 
 spec fn is_safe_type(char: Char, joining_type: JoiningType) -> Bool {
   if is_gap(char) { return joining_type is :non_joining }
-  if is_vowel_mark(char) { return joining_type is :transparent }
+  if is_arabic_combining_mark(char) { return joining_type is :transparent }
   char != '\u{200d}' or joining_type is :join_causing
 }
 
@@ -130,7 +134,8 @@ pub fn JoiningTable.type_of(self, char: Char) -> JoiningType {
 
   // Nor do they join across anything else that can be seen in the Arabic blocks, apart from a mark.
   claim if not @types.has(char) and is_in_arabic_block(char) {
-    (result is :transparent) == (is_vowel_mark(char) or unicode.is_default_ignorable(char))
+    (result is :transparent)
+      == (is_arabic_combining_mark(char) or unicode.is_default_ignorable(char))
   }
 
   if @types.get(char) is some(listed) { return listed }

@@ -2,7 +2,7 @@
 part of shaping
 
 pub proof fn a_mark_changes_no_other_glyph(font: Font, bare: [Char], marked: [Char], mark: Size) {
-  require mark < marked.size and joining.is_vowel_mark(marked[mark])
+  require mark < marked.size and joining.is_arabic_combining_mark(marked[mark])
   require bare == marked[..mark] + marked[mark + 1..]
   claim if shape_page(font, bare) returns before and shape_page(font, marked) returns after {
     every at, glyph in before { glyph == after[moved(at, mark)] }
