@@ -37,11 +37,18 @@ spec fn word_for(glyph: Glyph) -> Text {
 
 spec fn characters_of(glyphs: [Glyph]) -> [u8] { glyphs.flat_map(glyph => "{glyph.char}".bytes) }
 
+// A cut may fall anywhere, so long as it takes nothing from a letter or from a sign.
+spec fn may_cut_before(glyphs: [Glyph], at: Int) -> Bool {
+  0 <= at < glyphs.size
+    and not stays_with_its_letter(glyphs[at])
+    and not stays_with_its_sign(glyphs, at)
+}
+
 const tatweel: Char = '\u{640}'
 
 // A mark stays with its letter even if the joining table gives it the wrong type. So does a tatweel
 // or an invisible character, such as a joiner, since the letter's mark may follow it.
-fn stays_with_previous(glyph: Glyph) -> Bool {
+fn stays_with_its_letter(glyph: Glyph) -> Bool {
   glyph.drawing is :second_of_pair
     or glyph.joining_type is :transparent
     or glyph.char == tatweel
@@ -60,6 +67,112 @@ fn is_mark_encoded_as_letter(char: Char) -> Bool {
     '\u{fe70}'..='\u{fe72}' | '\u{fe74}' | '\u{fe76}'..='\u{fe7f}' => true
     else => false
   }
+}
+
+// It's a digit of a sign's number.
+spec fn stays_with_its_sign(glyphs: [Glyph], at: Int) -> Bool {
+  0 <= at < glyphs.size and is_digit(glyphs[at].char) and awaits_digits(glyphs[..at])
+}
+
+// They end with a sign, and as much of its number as has come so far.
+spec fn awaits_digits(glyphs: [Glyph]) -> Bool {
+  any sign in 0..glyphs.size {
+    joining.goes_before_number(glyphs[sign].char)
+      and every later in sign + 1..glyphs.size { is_digit(glyphs[later].char) }
+  }
+}
+
+fn is_digit(char: Char) -> Bool {
+  char is '0'..='9' | '\u{660}'..='\u{669}' | '\u{6f0}'..='\u{6f9}'
+}
+
+// The places where one page may be cut. Its numbers are found in one pass at the start, since
+// looking back for the sign at each cut would take quadratic time in a long run of digits.
+type CutPoints { glyphs: [Glyph], is_in_number: List<Bool> }
+  claim @is_in_number.size == @glyphs.size
+  claim every at in 0..@glyphs.size { @is_in_number[at] == stays_with_its_sign(@glyphs, at) }
+
+fn CutPoints.new(glyphs: [Glyph]) -> CutPoints {
+  claim identical(result.glyphs, glyphs)
+
+  var is_in_number = List.filled(glyphs.size, false), is_awaiting = false
+  for at, glyph in glyphs {
+    is_in_number[at] = is_awaiting and is_digit(glyph.char)
+    is_awaiting = is_in_number[at] or joining.goes_before_number(glyph.char)
+  }
+
+  CutPoints { glyphs, is_in_number }
+}
+
+fn CutPoints.has(self, at: Size) -> Bool {
+  require at < @glyphs.size
+  claim result == may_cut_before(@glyphs, at)
+
+  not (stays_with_its_letter(@glyphs[at]) or @is_in_number[at])
+}
+
+// A piece has at most `size` characters, unless a letter with its marks, or a sign with its number,
+// has more than that.
+pub fn cut(glyphs: [Glyph], size: PieceSize) -> List<TextPiece> {
+  // Nothing is lost, repeated or changed.
+  claim all_glyphs_of(result) == glyphs
+  claim every piece in result { not piece.glyphs.is_empty() }
+  claim every at in 1..result.size { not stays_with_its_letter(result[at].glyphs[0]) }
+  claim keeps_marks(result)
+  claim keeps_numbers(result)
+
+  // A pair's two letters, and the marks between them, are in one piece.
+  claim every at in 1..result.size { result[at].glyphs[0].drawing is not :second_of_pair }
+  claim if has_whole_pairs(glyphs) {
+    every piece in result { has_whole_pairs(piece.glyphs) }
+  }
+
+  cuts = CutPoints(glyphs)
+  var pieces = List<TextPiece>(), start = 0
+  while start < glyphs.size {
+    invariant if 0 < start < glyphs.size { may_cut_before(glyphs, start) }
+    invariant if pieces.last() is some(last) and start < glyphs.size {
+      not (is_digit(glyphs[start].char) and awaits_digits(last.glyphs))
+    }
+
+    invariant if has_whole_pairs(glyphs) {
+      every piece in pieces { has_whole_pairs(piece.glyphs) }
+    }
+
+    end = end_of_piece(cuts, start, size)
+    proof if has_whole_pairs(glyphs) { no_pair_spans_a_cut(glyphs, start, end) }
+    pieces.push(TextPiece { glyphs: copy glyphs[start..end] })
+    start = end
+  }
+
+  pieces
+}
+
+// Returns the last place to cut that's within `size` of `start`, or else the first one after it.
+fn end_of_piece(cuts: CutPoints, start: Size, size: PieceSize) -> Size {
+  require start < cuts.glyphs.size
+  claim start < result <= cuts.glyphs.size
+  claim result == cuts.glyphs.size or may_cut_before(cuts.glyphs, result)
+
+  if cuts.glyphs.size - start <= size { return cuts.glyphs.size }
+  for end in reverse start + 1..start + size + 1 {
+    if cuts.has(end) { return end }
+  }
+
+  for end in start + size + 1..cuts.glyphs.size {
+    if cuts.has(end) { return end }
+  }
+
+  cuts.glyphs.size
+}
+
+pub spec fn all_glyphs_of(pieces: [TextPiece]) -> [Glyph] {
+  claim every piece in pieces {
+    every glyph in piece.glyphs { result.has(glyph) }
+  }
+
+  last = pieces.last() else return []
+  all_glyphs_of(pieces[..pieces.size - 1]) + last.glyphs
 }
 
 // No piece takes a vowel mark, a joiner or a non-joiner from its letter.
@@ -95,103 +208,10 @@ pub spec fn keeps_numbers(pieces: [TextPiece]) -> Bool {
   }
 }
 
-// They end with a sign, and as much of its number as has come so far.
-spec fn awaits_digits(glyphs: [Glyph]) -> Bool {
-  any sign in 0..glyphs.size {
-    joining.goes_before_number(glyphs[sign].char)
-      and every later in sign + 1..glyphs.size { is_digit(glyphs[later].char) }
-  }
-}
-
-fn is_digit(char: Char) -> Bool {
-  char is '0'..='9' | '\u{660}'..='\u{669}' | '\u{6f0}'..='\u{6f9}'
-}
-
-pub spec fn all_glyphs_of(pieces: [TextPiece]) -> [Glyph] {
-  claim every piece in pieces {
-    every glyph in piece.glyphs { result.has(glyph) }
-  }
-
-  last = pieces.last() else return []
-  all_glyphs_of(pieces[..pieces.size - 1]) + last.glyphs
-}
-
-// A piece has at most `size` characters, unless a letter with its marks, or a sign with its number,
-// has more than that.
-pub fn cut(glyphs: [Glyph], size: PieceSize) -> List<TextPiece> {
-  // Nothing is lost, repeated or changed.
-  claim all_glyphs_of(result) == glyphs
-  claim every piece in result { not piece.glyphs.is_empty() }
-  claim every at in 1..result.size { not stays_with_previous(result[at].glyphs[0]) }
-  claim keeps_marks(result)
-  claim keeps_numbers(result)
-
-  // A pair's two letters, and the marks between them, are in one piece.
-  claim every at in 1..result.size { result[at].glyphs[0].drawing is not :second_of_pair }
-  claim if has_whole_pairs(glyphs) {
-    every piece in result { has_whole_pairs(piece.glyphs) }
-  }
-
-  in_number = find_numbers(glyphs)
-  var pieces = List<TextPiece>(), start = 0
-  while start < glyphs.size {
-    invariant if 0 < start < glyphs.size { not stays_with_previous(glyphs[start]) }
-    invariant if pieces.last() is some(last) and start < glyphs.size {
-      not (is_digit(glyphs[start].char) and awaits_digits(last.glyphs))
-    }
-
-    invariant if has_whole_pairs(glyphs) {
-      every piece in pieces { has_whole_pairs(piece.glyphs) }
-    }
-
-    end = start + first_piece_size(glyphs[start..], in_number[start..], size)
-    proof if has_whole_pairs(glyphs) { no_pair_spans_a_cut(glyphs, start, end) }
-    pieces.push(TextPiece { glyphs: copy glyphs[start..end] })
-    start = end
-  }
-
-  pieces
-}
-
-// Returns, for each glyph, whether it's a digit of a sign's number. Looking back for the sign at
-// each cut instead would take quadratic time in a long run of digits.
-fn find_numbers(glyphs: [Glyph]) -> List<Bool> {
-  claim result.size == glyphs.size
-  claim every at, glyph in glyphs {
-    result[at] == (is_digit(glyph.char) and awaits_digits(glyphs[..at]))
-  }
-
-  var in_number = List.filled(glyphs.size, false), is_awaiting = false
-  for at, glyph in glyphs {
-    in_number[at] = is_awaiting and is_digit(glyph.char)
-    is_awaiting = in_number[at] or joining.goes_before_number(glyph.char)
-  }
-
-  in_number
-}
-
-// Returns the last place to cut that's within `size`, or else the first one after it.
-fn first_piece_size(glyphs: [Glyph], in_number: [Bool], size: PieceSize) -> Size {
-  require not glyphs.is_empty() and in_number.size == glyphs.size
-  claim 1 <= result <= glyphs.size
-  claim result == glyphs.size or not (stays_with_previous(glyphs[result]) or in_number[result])
-
-  if glyphs.size <= size { return glyphs.size }
-  for end in reverse 1..size + 1 {
-    if not (stays_with_previous(glyphs[end]) or in_number[end]) { return end }
-  }
-
-  for end in size + 1..glyphs.size {
-    if not (stays_with_previous(glyphs[end]) or in_number[end]) { return end }
-  }
-
-  glyphs.size
-}
-
 // All that follows a pair's first letter, up to its second, stays with what's before it.
 proof fn no_pair_spans_a_cut(glyphs: [Glyph], start: Int, end: Int) {
   require has_whole_pairs(glyphs) and 0 <= start < end <= glyphs.size
-  require start == 0 or not stays_with_previous(glyphs[start])
-  require end == glyphs.size or not stays_with_previous(glyphs[end])
+  require start == 0 or may_cut_before(glyphs, start)
+  require end == glyphs.size or may_cut_before(glyphs, end)
   claim has_whole_pairs(glyphs[start..end])
 }
