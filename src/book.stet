@@ -1,4 +1,6 @@
 // A book in its font. A page is shaped whenever a reader gets to it, so its glyphs aren't stored.
+// What's stored is private. Other modules ask about pages by their numbers, which count from 1.
+import bitset { BitSet }
 import sha256 { Sha256 }
 import ./cutting { PieceSize, TextPiece }
 import ./font { Font }
@@ -17,7 +19,7 @@ pub type Book {
   pub readonly font_name: Text,
   pub readonly font: Frozen<Font>,
   piece_size: PieceSize,
-  pub readonly pages: List<StoredPage>,
+  pages: List<StoredPage>,
   pub readonly text_piece_count: Size,
   text_index: Index,
   pub readonly used_shapes: List<ShapeId>,  // those that any page needs
@@ -29,7 +31,7 @@ pub type Book {
   // that held one would seem to hold the other.
   claim every at, stored in @pages {
     pieces_of(@font, stored.text, @piece_size) returns pieces
-      and stored.first_piece + pieces.size == end_of(@pages, at, @text_piece_count)
+      and stored.first_piece + pieces.size == pieces_in_first(at + 1, @pages, @text_piece_count)
   }
 
   claim every stored in @pages { stored.first_piece <= @text_piece_count }
@@ -46,23 +48,30 @@ pub type Book {
     pieces_of(@font, stored.text, @piece_size) returns pieces and are_drawn_in(pieces, stored.drawn)
   }
 
-// `ids` has each shape that the pieces draw, and no other.
-spec fn are_drawn_in(pieces: [TextPiece], ids: [u16]) -> Bool {
-  every id: ShapeId { lists(ids, id) == page.is_drawn(pieces, id) }
-}
-
-pub spec fn lists(ids: [u16], id: ShapeId) -> Bool { id < 1 << 16 and ids.has(u16(id)) }
-
-// The number that follows those of the pieces of pages[at].
-spec fn end_of(pages: [StoredPage], at: Int, piece_count: Int) -> Int {
-  pages.get(at + 1)?.first_piece else piece_count
-}
-
 // Pieces of text are numbered from 0, through the whole book.
-pub data StoredPage {
+data StoredPage {
   text: Text,
   first_piece: Size,
-  drawn: List<u16>,  // its glyphs' shapes, without their components. Any shape's number fits.
+  drawn: List<StoredId>,  // its glyphs' shapes, without their components
+}
+
+// A shape's number. It's narrow, since a book may have a million pages.
+type StoredId = u16
+
+claim StoredId.of(font.max_shapes - 1) is not none
+
+spec fn has_id(ids: [StoredId], id: ShapeId) -> Bool {
+  StoredId.of(id) is some(stored) and ids.has(stored)
+}
+
+// `ids` has each shape that the pieces draw, and no other.
+spec fn are_drawn_in(pieces: [TextPiece], ids: [StoredId]) -> Bool {
+  every id: ShapeId { has_id(ids, id) == page.is_drawn(pieces, id) }
+}
+
+// How many of the book's pieces of text are in its first `page_count` pages.
+spec fn pieces_in_first(page_count: Int, pages: [StoredPage], piece_count: Int) -> Int {
+  pages.get(page_count)?.first_piece else piece_count
 }
 
 // Shapes every page once, so that a character that the font lacks is found before any reader is.
@@ -112,17 +121,17 @@ fn pieces_of(typeface: Font, text: Str, piece_size: PieceSize) -> List<TextPiece
   cutting.cut(shaping.shape_page(typeface, text.char_list()), piece_size)
 }
 
-fn drawn_in(pieces: [TextPiece]) -> List<u16> {
+fn drawn_in(pieces: [TextPiece]) -> List<StoredId> {
   claim are_drawn_in(pieces, result)
 
   ids = page.drawn_shapes(pieces)
-  var drawn = Set<u16>()
+  var drawn = Set<StoredId>()
   for at, id in ids {
     invariant every each: ShapeId {
-      (each < 1 << 16 and drawn.has(u16(each))) == ids[..at].has(each)
+      (StoredId.of(each) is some(stored) and drawn.has(stored)) == ids[..at].has(each)
     }
 
-    drawn.add(u16(id))
+    drawn.add(StoredId(id))
   }
 
   drawn.keys()
@@ -180,7 +189,58 @@ pub spec fn Book.has_fingerprint_in(
   }
 }
 
+pub fn Book.page_count(self) -> Size { @pages.size }
+
 pub fn Book.has_pages(self, first: Int, last: Int) -> Bool { 1 <= first <= last <= @pages.size }
+
+pub fn Book.char_count_on(self, page_number: Int) -> Int {
+  require @has_pages(page_number, page_number)
+
+  @pages[page_number - 1].text.char_count()
+}
+
+// The piece of text with this number is on one of those pages.
+pub spec fn Book.has_text_on(self, first: Int, last: Int, number: Int) -> Bool {
+  pieces_in_first(first - 1, @pages, @text_piece_count) <= number
+    and number < pieces_in_first(last, @pages, @text_piece_count)
+}
+
+// Returns the number of those pages' first piece of text, and the number after their last.
+pub fn Book.text_on(self, first: Int, last: Int) -> (Size, Size) {
+  require @has_pages(first, last)
+  claim every number: Int {
+    (result.0 <= number < result.1) == @has_text_on(first, last, number)
+  }
+
+  (@pages[first - 1].first_piece, @pages.get(last)?.first_piece else @text_piece_count)
+}
+
+// A glyph on one of those pages has this shape. Being a component doesn't count.
+pub spec fn Book.has_shape_on(self, first: Int, last: Int, id: ShapeId) -> Bool {
+  any at, stored in @pages { first - 1 <= at < last and has_id(stored.drawn, id) }
+}
+
+// It calls `pause` after each page.
+pub fn Book.shapes_on<E>(self, first: Int, last: Int, pause: fn() fails E) -> BitSet {
+  require @has_pages(first, last)
+  claim if succeeds {
+    every id: ShapeId { result.has(id) == @has_shape_on(first, last, id) }
+  }
+
+  var drawn = BitSet.new()
+  for at in first - 1..last {
+    add_drawn(edit drawn, @pages[at].drawn)
+    pause()
+  }
+
+  drawn
+}
+
+fn add_drawn(edit drawn: BitSet, ids: [StoredId]) {
+  claim every id: ShapeId { drawn.has(id) == ((old drawn).has(id) or has_id(ids, id)) }
+
+  for id in ids { drawn.add(id) }
+}
 
 // What's stored for the page and its pieces is true of it once it's shaped.
 pub spec fn Book.agrees_with(self, number: Int, shaped: Page) -> Bool {
@@ -194,7 +254,6 @@ pub spec fn Book.agrees_with(self, number: Int, shaped: Page) -> Bool {
     }
 }
 
-// Pages are numbered from 1.
 pub fn Book.page(self, number: Int) -> Page {
   require 1 <= number <= @pages.size
   claim never panics
@@ -204,7 +263,7 @@ pub fn Book.page(self, number: Int) -> Page {
   claim cutting.all_glyphs_of(result.text)
     == shaping.shape_page(@font, @pages[number - 1].text.char_list())
   claim identical(result.font, @font) and result.first_piece == @pages[number - 1].first_piece
-  claim result.first_piece + result.text.size == end_of(@pages, number - 1, @text_piece_count)
+  claim result.first_piece + result.text.size == pieces_in_first(number, @pages, @text_piece_count)
   claim every piece in result.needs { piece.number < @piece_count(piece.kind) }
 
   claim @agrees_with(number, result)

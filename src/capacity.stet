@@ -70,10 +70,10 @@ fn bytes_to_read(opened: Book) -> Int {
 
 fn largest_page_bytes(opened: Book) -> Int {
   var largest = 0
-  for at, page in opened.pages {
-    end = opened.pages.get(at + 1)?.first_piece else opened.text_piece_count
-    pieces = bytes_per_text_piece * (end - page.first_piece)
-    largest = max(largest, bytes_per_character * page.text.char_count() + pieces)
+  for number in 1..=opened.page_count() {
+    (start, end) = opened.text_on(number, number)
+    piece_bytes = bytes_per_text_piece * (end - start)
+    largest = max(largest, bytes_per_character * opened.char_count_on(number) + piece_bytes)
   }
 
   largest
@@ -90,7 +90,11 @@ fn scratch_bytes(shelf: Library) -> Int {
 }
 
 fn most_scratch_items(opened: Book) -> Int {
-  most_characters = opened.pages.map(page => page.text.char_count()).max() else 0
+  var most_characters = 0
+  for number in 1..=opened.page_count() {
+    most_characters = max(most_characters, opened.char_count_on(number))
+  }
+
   all_shapes = opened.font.shapes.all
   most_components = opened.used_shapes.map(id => all_shapes[id].components.size).max() else 0
   max(most_characters + opened.used_shapes.size, most_components)

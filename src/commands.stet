@@ -73,7 +73,7 @@ fn run_command(command: Command, shelf: Library, edit session: Delivery?) -> Rep
   // Only `cost` is answered with a cost, and that's of the pages that it names.
   claim if succeeds { (result is :cost(_, _)) == (command is :cost(_, _)) }
   claim if succeeds and command is :cost(first, last) {
-    session is some(open) and result == :cost(first, last else open.book.pages.size)
+    session is some(open) and result == :cost(first, last else open.book.page_count())
   }
 
   match command {
@@ -106,12 +106,12 @@ fn run_command(command: Command, shelf: Library, edit session: Delivery?) -> Rep
     }
     :read(first, last) => {
       edit open = session else fail :not_open
-      open.read(first, last else open.book.pages.size) catch _ { fail :no_such_page }
+      open.read(first, last else open.book.page_count()) catch _ { fail :no_such_page }
       :nothing
     }
     :cost(first, last) => {
       open = session else fail :not_open
-      last_page = last else open.book.pages.size
+      last_page = last else open.book.page_count()
       if not open.book.has_pages(first, last_page) { fail :no_such_page }
       :cost(first, last_page)
     }
@@ -137,7 +137,7 @@ spec fn refusal_for(command: Command, shelf: Library, session: Delivery?) -> Ref
     :have(kind, _, spans) | :forget(kind, spans)
       if spans.any(span => span.last >= open.book.piece_count(kind)) => :no_such_piece
     :read(first, last) | :cost(first, last)
-      if not 1 <= first <= (last else first) <= open.book.pages.size => :no_such_page
+      if not 1 <= first <= (last else first) <= open.book.page_count() => :no_such_page
     :answer(piece, _) if not open.ledger.in_flight.has(piece) => :not_in_flight
     else => none
   }
@@ -148,7 +148,7 @@ spec fn refusal_for(command: Command, shelf: Library, session: Delivery?) -> Ref
 // the wait for a piece.
 spec fn obeys(command: Command, before: Delivery, after: Delivery) -> Bool {
   request: (Int, Int)? = match command {
-    :read(first, last) => (first, last else before.book.pages.size)
+    :read(first, last) => (first, last else before.book.page_count())
     else => before.request()
   }
 

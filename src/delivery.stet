@@ -13,7 +13,7 @@ pub type Delivery {
   reading: Reading? = none,
 }
   claim if @reading is some(reading) {
-    1 <= reading.number <= reading.last_number <= @book.pages.size
+    1 <= reading.number <= reading.last_number <= @book.page_count()
       and identical(reading.page, @book.page(reading.number))
       and @book.agrees_with(reading.number, reading.page)
   }
@@ -74,7 +74,7 @@ pub data NoSuchPage {}
 // This replaces any earlier request. Pieces that are already on their way still need an answer.
 pub fn Delivery.read(edit self, first: Int, last: Int) fails NoSuchPage {
   claim identical(@ledger, old @ledger)
-  claim succeeds == (1 <= first <= last <= @book.pages.size)
+  claim succeeds == (1 <= first <= last <= @book.page_count())
   claim if succeeds {
     @reading is some(reading) and reading.number == first and reading.last_number == last
   }

@@ -11,13 +11,9 @@ pub spec fn is_needed(opened: Book, first: Int, last: Int, kind: Kind, number: S
   opaque
 
   match kind {
-    :text => text_before(opened, first) <= number < text_before(opened, last + 1)
+    :text => opened.has_text_on(first, last, number)
     :shape => needs_shape(opened, first, last, number)
   }
-}
-
-spec fn text_before(opened: Book, page_number: Int) -> Int {
-  opened.pages.get(page_number - 1)?.first_piece else opened.text_piece_count
 }
 
 spec fn needs_shape(opened: Book, first: Int, last: Int, id: ShapeId) -> Bool {
@@ -26,13 +22,9 @@ spec fn needs_shape(opened: Book, first: Int, last: Int, id: ShapeId) -> Bool {
   decreases max(opened.font.shapes.all.size - id, 0)
 
   all = opened.font.shapes.all
-  is_drawn(opened, first, last, id) or any user in id + 1..all.size {
+  opened.has_shape_on(first, last, id) or any user in id + 1..all.size {
     all[user].components.has(id) and needs_shape(opened, first, last, user)
   }
-}
-
-spec fn is_drawn(opened: Book, first: Int, last: Int, id: ShapeId) -> Bool {
-  any at, stored in opened.pages { first - 1 <= at < last and book.lists(stored.drawn, id) }
 }
 
 // Returns the numbers of the pieces of that kind.
@@ -46,8 +38,8 @@ pub fn of_pages<E>(opened: Book, first: Int, last: Int, kind: Kind, pause: fn() 
 
   if kind is :shape { return needed_shapes(opened, first, last, pause) }
   var text = BitSet.new()
-  end = opened.pages.get(last)?.first_piece else opened.text_piece_count
-  _ = text.add_range(opened.pages[first - 1].first_piece, end)
+  (start, end) = opened.text_on(first, last)
+  _ = text.add_range(start, end)
   text
 }
 
@@ -57,7 +49,7 @@ fn needed_shapes<E>(opened: Book, first: Int, last: Int, pause: fn() fails E) ->
     every id: ShapeId { result.has(id) == needs_shape(opened, first, last, id) }
   }
 
-  var needed = drawn_shapes(opened, first, last, pause)
+  var needed = opened.shapes_on(first, last, pause)
   all = opened.font.shapes.all
 
   // A component comes before each shape that uses it, so one pass backward finds every depth.
@@ -76,7 +68,7 @@ fn needed_shapes<E>(opened: Book, first: Int, last: Int, pause: fn() fails E) ->
 
 // The pages draw the shape, or they need one from `lowest` on that has it as a component.
 spec fn is_found(opened: Book, first: Int, last: Int, id: ShapeId, lowest: Int) -> Bool {
-  is_drawn(opened, first, last, id) or any user, shape in opened.font.shapes.all {
+  opened.has_shape_on(first, last, id) or any user, shape in opened.font.shapes.all {
     user >= lowest and shape.components.has(id) and needs_shape(opened, first, last, user)
   }
 }
@@ -92,32 +84,9 @@ fn add_all(edit needed: BitSet, ids: [ShapeId]) {
   for id in ids { needed.add(id) }
 }
 
-fn drawn_shapes<E>(opened: Book, first: Int, last: Int, pause: fn() fails E) -> BitSet {
-  require opened.has_pages(first, last)
-  claim if succeeds {
-    every id: ShapeId { result.has(id) == is_drawn(opened, first, last, id) }
-  }
-
-  var drawn = BitSet.new()
-  for at in first - 1..last {
-    add_drawn(edit drawn, opened.pages[at].drawn)
-    pause()
-  }
-
-  drawn
-}
-
-fn add_drawn(edit drawn: BitSet, ids: [u16]) {
-  claim every id: ShapeId {
-    drawn.has(id) == ((old drawn).has(id) or book.lists(ids, id))
-  }
-
-  for id in ids { drawn.add(id) }
-}
-
 // One page needs just what it does when it's shaped for a reader.
 pub proof fn matches_the_shaped_page(opened: Book, page_number: Int, shaped: Page, piece: Piece) {
-  require 1 <= page_number <= opened.pages.size and identical(shaped, opened.page(page_number))
+  require 1 <= page_number <= opened.page_count() and identical(shaped, opened.page(page_number))
   claim shaped.needs.has(piece)
     == is_needed(opened, page_number, page_number, piece.kind, piece.number)
 
@@ -149,7 +118,7 @@ proof fn shape_matches(opened: Book, page_number: Int, shaped: Page, id: ShapeId
 
 // One more page adds its own needs, and nothing else.
 pub proof fn adds_up(opened: Book, first: Int, last: Int, kind: Kind, number: Size) {
-  require 1 <= first < last <= opened.pages.size
+  require 1 <= first < last <= opened.page_count()
   claim is_needed(opened, first, last, kind, number)
     == (is_needed(opened, first, last - 1, kind, number)
       or is_needed(opened, last, last, kind, number))

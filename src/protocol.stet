@@ -81,14 +81,17 @@ fn parse_fingerprints(words: [Str]) -> List<Fingerprint>? {
 
 pub fn catalog(shelf: Library) -> Text {
   var text = "books {shelf.books.size}\n"
-  for name, each in shelf.books { text.add("book {name} {each.pages.size} {each.font_name}\n") }
+  for name, each in shelf.books {
+    text.add("book {name} {each.page_count()} {each.font_name}\n")
+  }
+
   text
 }
 
 pub fn opened(the_book: Book) -> Text {
   text = "text {the_book.revision} {the_book.text_piece_count}"
   shapes = "shape {the_book.font.edition} {the_book.font.shapes.all.size}"
-  "opened {the_book.pages.size} {text} {shapes}\n"
+  "opened {the_book.page_count()} {text} {shapes}\n"
 }
 
 pub fn kept(found: [Bool]) -> Text { "kept {found.map(is_found => "{Int(is_found)}").join("")}\n" }
