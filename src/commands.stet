@@ -28,7 +28,8 @@ type Reply =
   | lines(Text)
   | cost(first: Int, last: Int)  // This is left to be worked out, since `run_command` never waits.
 
-fn work_out_cost<E>(session: Delivery?, first: Int, last: Int, pause: fn() fails E) -> Text {
+// As a call of its own, this would make each of a long cost's pauses slower.
+inline fn work_out_cost<E>(session: Delivery?, first: Int, last: Int, pause: fn() fails E) -> Text {
   proved require session is some(open) and open.book.has_pages(first, last)
 
   open = session else panic("only an open book has a cost")

@@ -88,8 +88,7 @@ fn is_digit(char: Char) -> Bool {
 
 // The places where one page may be cut. Its numbers are found in one pass at the start, since
 // looking back for the sign at each cut would take quadratic time in a long run of digits.
-type CutPoints { glyphs: [Glyph], is_in_number: List<Bool> }
-  claim @is_in_number.size == @glyphs.size
+type CutPoints { glyphs: [Glyph], is_in_number: List<Bool> } where is_in_number.size == glyphs.size
   claim every at in 0..@glyphs.size { @is_in_number[at] == stays_with_its_sign(@glyphs, at) }
 
 fn CutPoints.new(glyphs: [Glyph]) -> CutPoints {
@@ -108,7 +107,7 @@ fn CutPoints.has(self, at: Size) -> Bool {
   require at < @glyphs.size
   claim result == may_cut_before(@glyphs, at)
 
-  not (stays_with_its_letter(@glyphs[at]) or @is_in_number[at])
+  not (@is_in_number[at] or stays_with_its_letter(@glyphs[at]))
 }
 
 // A piece has at most `size` characters, unless a letter with its marks, or a sign with its number,
