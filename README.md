@@ -39,6 +39,13 @@ on the server's own machine or a private network isn't held to half.
 The sample's first page is لَا, where lam and alef merge across a fatha. It needs 2 of the font's 162
 shapes. The reader's lines are marked with `>`.
 
+```sh
+stet build
+tmp/main --listen 127.0.0.1:9000 --library sample &
+sleep 1
+python3 test/helpers/reader.py 127.0.0.1:9000 nile 1
+```
+
 ```
 > open nile
 opened 4 text fcd823ef9d4e2cd3 4 shape 183b2b3c1ee0170a 162
@@ -47,14 +54,14 @@ text 0 19 88080487
 139 150 + -
 لَا
 
+> ack text 0 88080487
 shape 139 20 7df65730
 
 M0 0q-53 86 49 -84z
+> ack shape 139 7df65730
 shape 150 21 4f12b3d0
 
 M0 0q-33 66 -41 -29z
-> ack text 0 88080487
-> ack shape 139 7df65730
 > ack shape 150 4f12b3d0
 ready 1 0 1
 ```

@@ -1,6 +1,8 @@
-"""A small client, which fails if the server breaks a rule."""
+"""A small client, which fails if the server breaks a rule. The scripts import it, and run by
+itself, it reads one page and prints the session."""
 import hashlib
 import socket
+import sys
 import zlib
 
 MAX_LINE_BYTES = 4096
@@ -133,3 +135,39 @@ class Reader:
 
     def receive_payload(self, size):
         return self.input.read(size + 1)[:-1]
+
+
+class PrintingReader(Reader):
+    """Prints all that it's sent, and its own lines after a `>`."""
+
+    def send(self, line):
+        print(">", line)
+        super().send(line)
+
+    def receive(self):
+        words = super().receive()
+        print(*words)
+        if not words or words[0] in ("error", "bye"):
+            sys.exit(1)
+
+        return words
+
+    def receive_payload(self, size):
+        payload = super().receive_payload(size)
+        print(payload.decode())
+        return payload
+
+
+def main():
+    if len(sys.argv) != 4:
+        sys.exit(f"usage: python3 {sys.argv[0]} HOST:PORT BOOK PAGE")
+
+    _, address, book, page = sys.argv
+    host, port = address.rsplit(":", 1)
+    reader = PrintingReader((host, int(port)))
+    reader.open(book)
+    reader.read(int(page), int(page))
+
+
+if __name__ == "__main__":
+    main()
