@@ -32,10 +32,10 @@ None.
   command can lose its place to a new one.
 
 ### What's held and what's sent
-- An edition is a hash of a font's shapes, in order, so changing one shape makes them all stale.
-  Renaming a shape, or changing a comment, a letter, a merge or the joining table, doesn't.
-- A revision is a hash of a book's pieces of text, so a new `--piece-size` can make held text stale.
-  It doesn't cover the pages' numbers, which a new blank page changes, so only `ready` gives those.
+- Changing one shape, or the shapes' order, makes a new edition. Renaming a shape, or changing a
+  comment, a letter, a merge or the joining table, doesn't.
+- A new `--piece-size` can make a new revision. A revision doesn't cover the pages' numbers, which a
+  new blank page changes, so only `ready` gives those.
 - A `have` list counts as an acknowledgment, and only adds. It may name shapes that came with another
   book in the same font.
 - Only `keep` makes a fingerprint kept. Holding a piece doesn't, so another piece with the same
@@ -45,8 +45,7 @@ None.
 - `forget` withdraws the fingerprint of each piece that it names, held or not, so another piece with
   that payload comes in full too, unless it's held. Forgetting a shape forgets neither its components
   nor the shapes that use it. The page being read waits for a forgotten piece that it needs, but one
-  that was already ready isn't sent again until a `read` asks for it. A forgotten piece that's on its
-  way becomes held if it's acknowledged with the right checksum.
+  that was already ready isn't sent again until a `read` asks for it.
 
 ### Letters and pieces
 - Letters don't join across pages. Each line of a page is sent with one newline at its end.
