@@ -67,6 +67,6 @@ None.
 ### The library's files
 - The white space around a page break is any that Unicode lists, including a no-break space.
 - There's no fallback shape. A book that needs a form that its font lacks stops the server from
-  starting. Only newlines and Unicode's default-ignorable characters need no shape.
+  starting.
 - The names of books and fonts have only ASCII letters, digits, `_` and `-`. Files in books/ that are
   hidden, or don't end in `.txt`, are ignored.

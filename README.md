@@ -264,6 +264,8 @@ merge; FIRST SHAPE; SECOND SHAPE; MERGED SHAPE
 **Add new shapes at a font's end.** A shape's number is its place among the `shape` rows, and
 renumbering a shape changes every payload that names it, so readers have to fetch those again.
 
+A font's file has no end mark, so one that's cut short above its merges is served unmerged.
+
 Some rows would misdraw a book, so they count as wrong too, in every font that a book names, and
 whether or not a book has their characters:
 - **A `letter` row** may give a final, initial or medial shape to a letter only if that letter has a
