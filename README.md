@@ -125,9 +125,9 @@ characters. They don't show that different contents get different editions, revi
 So the following are only tested:
 - The library's files are read correctly, a book's page breaks are found, and each book gets its font.
 - A font that keeps the rules is accepted, and one that doesn't gets the right file, line and reason.
-- Each joining type reaches toward the right sides. Letters join correctly around a character that the
-  table leaves out, which is proved only for the Arabic blocks, the joiners, the space, digits and
-  common punctuation.
+- Each joining type reaches toward the right sides.
+- Joining skips the right ones of the characters that the table leaves out. That's proved only for the
+  Arabic blocks, the joiners, the space, digits and common punctuation.
 - The small waw and yehs, and the presentation forms of marks, stay with their letter.
 - An edition or a revision changes when the shapes or the text do.
 - A fingerprint is the start of the payload's SHA-256.
@@ -153,7 +153,7 @@ long or isn't a command is a bad line, which closes the connection. A page's or 
 | `books` | It replies `books COUNT`, and `book NAME PAGES FONT` for each. |
 | `open NAME` | It replies `opened PAGES text REVISION COUNT shape EDITION COUNT`. A connection opens one book. |
 | `have shape EDITION 0-40 52 …`, `have text REVISION 0-3 …` | It counts those pieces as held, and replies `ok`. Send as many of these as it takes, before `read`. |
-| `keep KIND FINGERPRINT …` | It notes that the reader has those payloads. Replies `kept` and one word, with a digit for each: 1 if any piece of that kind in the book or its font has it, and otherwise 0. |
+| `keep KIND FINGERPRINT …` | It notes that the reader has those payloads, and replies `kept` and one word, with a digit for each: 1 if any piece of that kind in the book or its font has it, and otherwise 0. |
 | `forget KIND 0-40 52 …` | It notes that the reader has thrown those pieces away and has no copy, and replies `ok`. `cost` then counts them, and they come in full when a page needs them, even the page being read. |
 | `cost FIRST [LAST]` | It replies `cost text COUNT BYTES shape COUNT BYTES`, for the pieces that those pages need and that aren't held, on their way or kept. BYTES adds up their payloads. It changes nothing. |
 | `read FIRST [LAST]` | It sends the missing pieces of each page in turn, up to LAST or the end. A new `read` replaces the last. |
